@@ -1,0 +1,48 @@
+// Decides which numbers an accrual's boxes take.
+
+pub type BoxNumber = Int where it >= 0
+pub type BoxCount = Int where it >= 1
+
+// A run of consecutive box numbers, which includes both of its ends.
+pub data Span { first: BoxNumber, last: BoxNumber } where first <= last
+
+pub Span is Shown {
+  fn text(self) -> Text {
+    if @first == @last { "box {@first}" } else { "boxes {@first}-{@last}" }
+  }
+}
+
+// What the register says about one collection. A withdrawn number still counts as issued.
+pub data Numbers { issued: List<Span>, withdrawn: List<Span> }
+
+// Returns 0 if there are no spans, so that a collection's first box is number 1.
+pub fn highest(spans: [Span]) -> BoxNumber {
+  claim every span in spans { span.last <= result }
+  claim result == 0 or any span in spans { span.last == result }
+
+  spans.map(span => span.last).max() else 0
+}
+
+pub fn Numbers.is_consistent(self) -> Bool { highest(@issued) >= highest(@withdrawn) }
+
+spec fn shares_a_number(a: Span, b: Span) -> Bool { a.first <= b.last and b.first <= a.last }
+
+// Returns none if the numbers would be too large for an Int.
+pub fn Numbers.next_boxes(self, count: BoxCount) -> Span? {
+  proved require @is_consistent()
+
+  claim (result is none) == (highest(@issued) + count > Int.max_value())
+  claim if result is some(boxes) {
+    boxes.first == highest(@issued) + 1 and boxes.last - boxes.first + 1 == count
+  }
+
+  // No new box has the number of one that's on the shelves, or that once was.
+  claim if result is some(boxes) {
+    (every span in @issued { not shares_a_number(boxes, span) })
+      and (every span in @withdrawn { not shares_a_number(boxes, span) })
+  }
+
+  previous = highest(@issued)
+  last = try previous.checked_add(count)
+  Span { first: previous + 1, last }
+}
