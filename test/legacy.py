@@ -1,0 +1,64 @@
+#!/usr/bin/env python3
+"""Tests the Python register by itself. It runs in an empty folder."""
+
+import multiprocessing
+import sys
+import unittest
+from pathlib import Path
+
+sys.dont_write_bytecode = True
+sys.path.insert(0, str(Path(__file__).resolve().parent.parent / "legacy"))
+from accession_register import Register, RegisterError
+
+FILE = Path("register.txt")
+
+
+def register(entries=""):
+    FILE.write_text(f"COLLECTION A Papers of A\n{entries}")
+    return Register(FILE)
+
+
+def crashes(action):
+    child = multiprocessing.get_context("fork").Process(target=action)
+    child.start()
+    child.join()
+    return child.exitcode == 70
+
+
+class Reading(unittest.TestCase):
+    def test_reports_issued_and_withdrawn_numbers(self):
+        book = register("ISSUED A 20 n.d.\nISSUED A 1-5 c.1962\nISSUED A 6-9 1998-03-02 gift\nWITHDRAWN A 2-3 n.d.\n")
+        self.assertEqual(book.collection("A"), ("Papers of A", [(1, 9), (20, 20)], [(2, 3)]))
+        self.assertIsNone(book.collection("a"))
+
+    def test_a_withdrawn_number_counts_as_issued(self):
+        book = register("ISSUED A 1-5 n.d.\nWITHDRAWN A 8 n.d.\n")
+        self.assertEqual(book.collection("A").issued, [(1, 5), (8, 8)])
+
+    def test_reads_old_encodings_and_line_endings(self):
+        FILE.write_bytes(b"\xef\xbb\xbf# old\r\n\r\nCOLLECTION A Caf\xe9 \t Z\xc3\xbcrich\rISSUED A 3 n.d.")
+        self.assertEqual(Register(FILE).collection("A"), ("Café Zürich", [(3, 3)], []))
+
+    def test_notices_an_edit_by_hand(self):
+        book = register()
+        self.assertEqual(book.collection("A").issued, [])
+        FILE.write_text(FILE.read_text() + "ISSUED A 7 n.d.\n")
+        self.assertEqual(book.collection("A").issued, [(7, 7)])
+
+    def test_refuses_an_entry_that_belongs_to_no_collection(self):
+        for entry in ["ISSUED B 1 n.d.", "ISSUED"]:
+            with self.assertRaisesRegex(RegisterError, "line 2 "):
+                register(entry)
+
+    def test_an_unreadable_entry_crashes_only_its_own_collection(self):
+        for boxes in ["14a n.d.", "1 - 40 n.d.", "1-10 15-20 n.d.", "41-8 n.d.", "1-4", ""]:
+            book = register(f"COLLECTION B\nISSUED A {boxes}\n")
+            self.assertTrue(crashes(lambda: book.collection("A")), boxes)
+            self.assertEqual(book.collection("B"), ("", [], []))
+
+    def test_an_unknown_kind_of_entry_is_never_skipped(self):
+        book = register("ISUED A 1-4 n.d.\n")
+        self.assertTrue(crashes(lambda: book.collection("A")))
+
+
+unittest.main()
