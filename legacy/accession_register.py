@@ -7,10 +7,14 @@
 An entry has a collection, a box or a run of boxes, a date and any remark. Entries copied from the
 card index have c.1962 or n.d. for a date.
 
-Known fault: an entry that this module can't understand ends the whole process. See _die.
+Known fault: an entry that this module can't understand ends the whole process. One whose boxes
+can't be read does that whenever its collection is looked up. One with a card-index date does it
+just after the collection's next entry has been written.
 """
 
 import codecs
+import contextlib
+import datetime
 import os
 import re
 import sys
@@ -27,6 +31,14 @@ _DATE = re.compile(r"[0-9]{4}-[0-9]{2}-[0-9]{2}|c\.[0-9]{4}|n\.d\.")
 
 class RegisterError(Exception):
     """The register can't do what was asked, and hasn't been changed."""
+
+
+@contextlib.contextmanager
+def _opening():
+    try:
+        yield
+    except OSError as error:
+        raise RegisterError(f"can't open {error.filename or 'the register'}: {error.strerror}") from error
 
 
 def _die(line, reason):
@@ -63,6 +75,15 @@ def _merged(spans):
     return runs
 
 
+def _warn_if_dated_after(line, today):
+    try:
+        date = datetime.date.fromisoformat(line.words[3])
+    except ValueError:
+        _die(line, "can't read this date")
+    if date > today:
+        print(f"WARNING: line {line.number} of the register is dated after today", file=sys.stderr, flush=True)
+
+
 def _version(stat):
     return stat.st_ino, stat.st_size, stat.st_mtime_ns
 
@@ -74,7 +95,9 @@ class Register:
 
     def collection(self, code):
         """Returns the Collection with this code, or None if there isn't one."""
-        if _version(os.stat(self._path)) != self._version:
+        with _opening():
+            version = _version(os.stat(self._path))
+        if version != self._version:
             self._load()
         if code in self._titles and code not in self._collections:
             lines = self._entries[code]
@@ -83,13 +106,59 @@ class Register:
             self._collections[code] = Collection(self._titles[code], issued, withdrawn)
         return self._collections.get(code)
 
+    def record(self, code, first, last):
+        """Issues the boxes from first to last. They're on the disk when this returns."""
+        collection = self.collection(code)
+        if collection is None:
+            raise RegisterError(f"there's no collection {code}")
+        highest = collection.issued[-1][1] if collection.issued else 0
+        if not highest + 1 == first <= last:
+            raise RegisterError(f"the next box of {code} is {highest + 1}, so {first}-{last} can't be issued")
+
+        today = datetime.date.today()
+        words = ["ISSUED", code, f"{first}-{last}", today.isoformat()]
+        self._append(f"{' '.join(words)} accrual\n".encode())
+
+        lines = self._entries[code]
+        if lines:
+            _warn_if_dated_after(lines[-1], today)
+        self._line_count += 1
+        lines.append(_Line(self._line_count, words))
+        self._collections[code] = collection._replace(issued=_merged(collection.issued + [(first, last)]))
+
+    def _append(self, text):
+        with _opening():
+            file = os.open(self._path, os.O_RDWR | os.O_APPEND)
+        try:
+            before = os.fstat(file)
+            if _version(before) != self._version:
+                raise RegisterError("somebody else is changing the register")
+            if os.pread(file, 1, before.st_size - 1) not in b"\r\n":
+                text = b"\n" + text
+            try:
+                written = 0
+                while written < len(text):
+                    written += os.write(file, text[written:])
+                os.fsync(file)
+            except OSError as error:
+                os.ftruncate(file, before.st_size)
+                raise RegisterError(f"can't write to the register: {error.strerror}") from error
+
+            # If the file grew by more than this entry, the next call has to read it again.
+            after = os.fstat(file)
+            self._version = _version(after) if after.st_size == before.st_size + len(text) else None
+        finally:
+            os.close(file)
+
     def _load(self):
-        with open(self._path, "rb") as file:
+        with _opening(), open(self._path, "rb") as file:
             version = _version(os.fstat(file.fileno()))
-            contents = file.read()
+            lines = file.read().removeprefix(codecs.BOM_UTF8).splitlines()
+            # A process that crashed may have left an entry that a power cut could still undo.
+            os.fsync(file.fileno())
 
         titles, entries = {}, defaultdict(list)
-        for number, text in enumerate(contents.removeprefix(codecs.BOM_UTF8).splitlines(), 1):
+        for number, text in enumerate(lines, 1):
             words = [_decode(word) for word in text.split()]
             if not words or words[0].startswith("#"):
                 continue
@@ -101,8 +170,9 @@ class Register:
                 entries[words[1]].append(_Line(number, words[:4]))
 
         # An entry with a mistyped code could hold any collection's highest number.
-        for code, lines in entries.items():
+        for code, (line, *_) in entries.items():
             if code not in titles:
-                raise RegisterError(f"line {lines[0].number} of the register names an unknown collection, {code}")
+                raise RegisterError(f"line {line.number} of the register names an unknown collection, {code}")
 
-        self._version, self._titles, self._entries, self._collections = version, titles, entries, {}
+        self._version, self._line_count = version, len(lines)
+        self._titles, self._entries, self._collections = titles, entries, {}

@@ -1,10 +1,13 @@
 #!/usr/bin/env python3
 """Tests the Python register by itself. It runs in an empty folder."""
 
+import errno
 import multiprocessing
+import os
 import sys
 import unittest
 from pathlib import Path
+from unittest import mock
 
 sys.dont_write_bytecode = True
 sys.path.insert(0, str(Path(__file__).resolve().parent.parent / "legacy"))
@@ -59,6 +62,56 @@ class Reading(unittest.TestCase):
     def test_an_unknown_kind_of_entry_is_never_skipped(self):
         book = register("ISUED A 1-4 n.d.\n")
         self.assertTrue(crashes(lambda: book.collection("A")))
+
+
+class Recording(unittest.TestCase):
+    def test_adds_a_line_and_keeps_the_rest(self):
+        book = register("ISSUED A 1-5 1998-03-02 with no newline")
+        before = FILE.read_text()
+        book.record("A", 6, 8)
+        book.record("A", 9, 9)
+        self.assertTrue(FILE.read_text().startswith(before + "\nISSUED A 6-8 "))
+        self.assertEqual(book.collection("A").issued, [(1, 9)])
+        self.assertEqual(Register(FILE).collection("A").issued, [(1, 9)])
+
+    def test_refuses_any_but_the_next_numbers(self):
+        book = register("ISSUED A 1-5 1998-03-02\nWITHDRAWN A 6 1999-01-01\n")
+        before = FILE.read_text()
+        for accrual in [("A", 5, 9), ("A", 6, 9), ("A", 8, 9), ("A", 7, 6), ("B", 1, 1)]:
+            self.assertRaises(RegisterError, book.record, *accrual)
+        self.assertEqual(FILE.read_text(), before)
+
+    def test_refuses_numbers_that_somebody_else_has_just_issued(self):
+        book = register()
+        book.collection("A")
+        Register(FILE).record("A", 1, 2)
+        self.assertRaises(RegisterError, book.record, "A", 1, 5)
+
+    def test_a_full_disk_leaves_no_part_of_the_entry(self):
+        book = register()
+        before, write = FILE.read_text(), os.write
+
+        def write_one_byte(file, text):
+            if FILE.stat().st_size > len(before) + 10:
+                raise OSError(errno.ENOSPC, "No space left on device")
+            return write(file, text[:1])
+
+        with mock.patch("os.write", write_one_byte), self.assertRaisesRegex(RegisterError, "No space"):
+            book.record("A", 1, 40)
+        self.assertEqual(FILE.read_text(), before)
+        book.record("A", 1, 40)
+
+    def test_a_missing_register_is_not_started_again(self):
+        book = register()
+        FILE.unlink()
+        self.assertRaises(RegisterError, book.record, "A", 1, 1)
+        self.assertRaises(RegisterError, Register, FILE)
+        self.assertFalse(FILE.exists())
+
+    def test_a_card_index_date_crashes_after_the_entry_is_written(self):
+        book = register("ISSUED A 1-5 c.1962\n")
+        self.assertTrue(crashes(lambda: book.record("A", 6, 8)))
+        self.assertEqual(Register(FILE).collection("A").issued, [(1, 8)])
 
 
 unittest.main()
