@@ -38,7 +38,7 @@ def _opening():
     try:
         yield
     except OSError as error:
-        raise RegisterError(f"can't open {error.filename or 'the register'}: {error.strerror}") from error
+        raise RegisterError(f"can't open the register: {error.strerror}") from error
 
 
 def _die(line, reason):

@@ -1,0 +1,1 @@
+# files: legacy/accession_register.py

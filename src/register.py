@@ -1,0 +1,43 @@
+"""Answers register.stet's port with the older module."""
+from __future__ import annotations
+
+import contextlib
+import os
+
+import accession_register
+from stet import Collection, Numbers, RegisterError, Span
+
+
+@contextlib.contextmanager
+def reporting_errors():
+    """Leaves any other exception to count as a crash, since the file may have changed by then."""
+    try:
+        yield
+    except accession_register.RegisterError as error:
+        raise RegisterError(str(error)) from error
+
+
+def spans(pairs) -> list[Span]:
+    return [Span(first, last) for first, last in pairs]
+
+
+# The older module isn't thread-safe. The command makes one call at a time.
+class Register:
+    def __init__(self, path: str):
+        self._register = accession_register.Register(path)
+
+    @staticmethod
+    def open(folder: str, name: str) -> Register:
+        with reporting_errors():
+            return Register(os.path.join(folder, name))
+
+    def look_up(self, code: str) -> Collection | None:
+        with reporting_errors():
+            found = self._register.collection(code)
+        if found is None:
+            return None
+        return Collection(found.title, Numbers(spans(found.issued), spans(found.withdrawn)))
+
+    def record(self, code: str, boxes: Span) -> None:
+        with reporting_errors():
+            self._register.record(code, boxes.first, boxes.last)

@@ -1,0 +1,25 @@
+// The cataloguers' accession register. register.py answers the port, by calling the older module
+// in legacy/. Any call may crash that module, which is a panic here.
+import grants
+import ./numbering { Numbers, Span }
+
+// The register's name inside its folder.
+pub const file_name = "register.txt"
+
+pub data Collection { title: Text, numbers: Numbers }
+
+// The register didn't do what it was asked, and its file is as it was.
+pub data RegisterError { message: Text }
+
+pub foreign type Register
+
+pub port Registers {
+  Register.open(folder: grants.Writable, name: Str) -> Register fails RegisterError
+
+  Register.look_up(self, code: Str) readonly -> Collection? fails RegisterError
+    // Numbering from a highest number that's too low would use a withdrawn one again.
+    guarded claim if succeeds and result is some(found) { found.numbers.is_consistent() }
+
+  // Fails unless the boxes come just after the collection's highest number.
+  Register.record(self, code: Str, boxes: Span) keeps fails RegisterError
+}

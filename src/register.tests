@@ -1,0 +1,40 @@
+// These tests call the real Python, which gets its own copy of testdata/archive.
+import sim
+import tasks
+import ./numbering { span }
+
+pub fn sample_register() -> Register {
+  Register.open(grants.writable("testdata/archive"), file_name)
+}
+
+test "the register reports issued and withdrawn numbers" {
+  register = sample_register()
+  expect register.look_up("MS-12") == Collection {
+    title: "Papers of Mayor Ada Brandt",
+    numbers: Numbers { issued: [span(1, 40)], withdrawn: [span(39, 40)] },
+  }
+
+  expect register.look_up("MS-99") is none
+}
+
+test "numbers are recorded only once" {
+  register = sample_register()
+  register.record("SOC-3", span(8, 9))
+  expect register.look_up("SOC-3")?.numbers.issued == [span(1, 4), span(7, 9)]
+  expect register.record("SOC-3", span(8, 9)) fails RegisterError { .. }
+}
+
+test "a missing register can't be opened" {
+  expect Register.open(grants.writable("empty"), file_name) fails RegisterError { .. }
+}
+
+test "an answer whose highest number is below a withdrawn one is stopped" {
+  sim.allow_panics(1)
+  register = sample_register()
+  numbers = Numbers { issued: [span(1, 38)], withdrawn: [span(39, 40)] }
+  Registers.look_up.answer_next(Collection { title: "", numbers })
+  expect tasks.isolated(() => register.look_up("MS-12")) fails tasks.StopReport {
+    reason: :panic,
+    ..,
+  }
+}
