@@ -1,18 +1,22 @@
-// accrue QUEUE --register FOLDER
+// accrue QUEUE --register FOLDER --labels FILE
 import cli
 import grants
 import io
 import ./accruals { Accrual }
+import ./labels
 import ./queue { Entry }
 import ./register { Register }
 
-// Numbers the boxes of each accession in the queue, and records them in the register.
+// Numbers the boxes of each accession in the queue, records them and writes their labels.
 data Options {
   queue: cli.File,     // has a line such as "MS-12 40" for each accession
   register: cli.File,  // the folder that has register.txt
+  labels: cli.File,    // gets a line added for each new box
 }
 
-Options is cli.Cli { queue as "QUEUE", register as "--register FOLDER" }
+Options is cli.Cli {
+  queue as "QUEUE", register as "--register FOLDER", labels as "--labels FILE"
+}
 
 table Exit    | code: u8 {
   all_done    | 0
@@ -47,7 +51,7 @@ fn try_entry(register: Register, entry: Entry) -> Accrual? {
   }
 }
 
-fn work_through(register: Register, entries: [Entry]) -> u8 {
+fn work_through(register: Register, entries: [Entry], labels_file: Path) -> u8 {
   var lines_left = List<Int>()
   for entry in entries {
     accrual = try_entry(register, entry) else {
@@ -56,6 +60,10 @@ fn work_through(register: Register, entries: [Entry]) -> u8 {
     }
 
     summary = "line {entry.line_number}: {accrual.collection} {accrual.boxes}"
+    labels.write(labels_file, accrual) catch e {
+      return report(:stopped, "stopped after recording {summary}, whose labels are incomplete: {e}")
+    }
+
     io.write_stdout("{summary}\n") catch e {
       return report(:stopped, "stopped after {summary}, as the report couldn't be written: {e}")
     }
@@ -68,13 +76,30 @@ fn work_through(register: Register, entries: [Entry]) -> u8 {
   report(:some_left, "every line is done except {lines}. Don't queue the others again.")
 }
 
-fn main() -> u8 {
-  options = cli.read<Options>("accrue") catch e { return cli.report(e) }
-  contents = io.read(options.queue.path()) catch e { return report(:not_started, "{e}") }
-  folder = grants.writable(options.register.path())
-  opened = Register.open(folder, register.file_name) catch e {
-    return report(:not_started, "{options.register}/{register.file_name}: {e.message}")
+fn labels_would_spoil_an_input(options: Options) -> Bool {
+  io.is_same_file(options.labels.path(), options.queue.path())
+    or io.is_same_file(options.labels.path(), "{options.register.path()}/{register.file_name}")
+}
+
+// Fails only before it has changed the register.
+fn run(options: Options) -> u8 {
+  if labels_would_spoil_an_input(options) {
+    return report(:not_started, "--labels can't be the queue or the register")
   }
 
-  work_through(opened, queue.entries(contents))
+  contents = io.read(options.queue.path())
+  folder = grants.writable(options.register.path())
+  opened = Register.open(folder, register.file_name)
+  labels.prepare(options.labels.path())
+  work_through(opened, queue.entries(contents), options.labels.path())
+}
+
+fn main() -> u8 {
+  options = cli.read<Options>("accrue") catch e { return cli.report(e) }
+  run(options) catch failure {
+    report(:not_started, match failure {
+      io.Error(e) => "{e}"
+      register.RegisterError(e) => "{options.register}/{register.file_name}: {e.message}"
+    })
+  }
 }

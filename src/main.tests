@@ -1,9 +1,11 @@
 // These tests run main on a simulated machine. It calls the real Python, which gets its own copy of
 // testdata/archive.
-import server/scenarios { CommandResult, run_command, start_command, write_file }
+import server/scenarios {
+  CommandResult, read_file, run_command, set_disk_fault, start_command, write_file,
+}
 import ./register { Registers }
 
-const arguments = "queue --register testdata/archive"
+const arguments = "queue --register testdata/archive --labels labels"
 
 fn with_tool(scene: fn()) {
   scenarios.run(main, autostart: false, files: [("testdata/archive/register.txt", "")], scene)
@@ -40,6 +42,7 @@ test "a refused entry is reported by its line, and changes nothing" with scenari
     }
 
     expect Registers.record.calls.size == 1
+    expect read_file("labels") == "MS-12\tBox 41\tPapers of Mayor Ada Brandt\n"
   })
 }
 
@@ -48,7 +51,7 @@ test "it doesn't start without a queue and a register" with scenarios {
     expect run_command(arguments)
       == CommandResult { exit_code: 2, stderr: "accrue: \"queue\": no such file or folder\n" }
     write_file("queue", "MS-12 1")
-    expect run_command("queue --register testdata/none").exit_code == 2
+    expect run_command("queue --register testdata/none --labels labels").exit_code == 2
     expect Registers.record never called
   })
 }
@@ -60,6 +63,41 @@ test "it stops, and says where, if nobody reads its report" with scenarios {
     process.close_output()
     expect process.wait_for_exit(1m) == 3
     expect process.stderr().starts_with("accrue: stopped after line 1: MS-12 box 41, ")
+    expect Registers.record.calls.size == 1
+  })
+}
+
+test "each new box gets a label, after those that were waiting" with scenarios {
+  with_tool(() => {
+    write_file("labels", "an earlier label\n")
+    expect run_queue("NEW-1 2\nSOC-3 1").exit_code == 0
+    expect read_file("labels") == """
+      an earlier label
+      NEW-1\tBox 1\tParish Magazines
+      NEW-1\tBox 2\tParish Magazines
+      SOC-3\tBox 8\tRecords of the Harbour Rowing Society
+
+      """
+  })
+}
+
+test "nothing is recorded if the labels have nowhere safe to go" with scenarios {
+  with_tool(() => {
+    write_file("queue", "MS-12 1")
+    file = each("queue", "./testdata/archive/register.txt", "missing/labels", "testdata")
+    expect run_command("queue --register testdata/archive --labels {file}").exit_code == 2
+    expect Registers.record never called
+  })
+}
+
+test "it stops, and names the boxes, if their labels can't be written" with scenarios {
+  with_tool(() => {
+    write_file("labels", "")
+    write_file("queue", "MS-12 2\nMS-12 1")
+    set_disk_fault(:full)
+    result = run_command(arguments)
+    expect result.exit_code == 3
+    expect result.stderr.starts_with("accrue: stopped after recording line 1: MS-12 boxes 41-42, ")
     expect Registers.record.calls.size == 1
   })
 }

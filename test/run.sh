@@ -23,15 +23,17 @@ printf 'COLLECTION MS-12 Mayor\nISSUED MS-12 1-40 1998-03-02\nWITHDRAWN MS-12 40
 cp before archive/register.txt
 
 printf 'MS-99 1\nMS-12 0\n' > queue
-expect_exit 1 "$PROGRAM" queue --register archive
+expect_exit 1 "$PROGRAM" queue --register archive --labels labels
 expect_text err "line 1: refused: there's no collection MS-99"
 expect_text err 'line 2: refused: an accrual needs at least one box'
 cmp before archive/register.txt
+test ! -s labels
 
 printf 'MS-12 2\n' > queue
-expect_exit 0 "$PROGRAM" queue --register archive
+expect_exit 0 "$PROGRAM" queue --register archive --labels labels
 expect_text out 'line 1: MS-12 boxes 41-42'
 expect_text archive/register.txt 'ISSUED MS-12 41-42 '
+printf 'MS-12\tBox 41\tMayor\nMS-12\tBox 42\tMayor\n' | diff - labels
 
-expect_exit 2 "$PROGRAM" queue --register missing
+expect_exit 2 "$PROGRAM" queue --register missing --labels labels
 test ! -e missing/register.txt  # The sandbox makes the folder, but nothing starts a new register.

@@ -1,0 +1,20 @@
+// Adds a line for each new box to the labels file, which may still hold unprinted ones.
+import io
+import ./accruals { Accrual }
+
+// An accrual can be of any size, so its labels are written about this much at a time.
+const batch_bytes = 1 << 20
+
+// Creates the file if it's missing, and fails if it can't be written.
+pub fn prepare(file: Path) { io.append_lines(file, "") }
+
+pub fn write(file: Path, accrual: Accrual) {
+  var batch = ""
+  for number in accrual.boxes.first..=accrual.boxes.last {
+    batch.add("{accrual.collection}\tBox {number}\t{accrual.title}\n")
+    if batch.size >= batch_bytes or number == accrual.boxes.last {
+      io.append_lines(file, batch)
+      batch.clear()
+    }
+  }
+}
