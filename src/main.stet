@@ -2,6 +2,7 @@
 import cli
 import grants
 import io
+import reopen
 import ./accruals { Accrual }
 import ./labels
 import ./queue { Entry }
@@ -35,6 +36,9 @@ fn describe(problem: accruals.Problem, code: Str) -> Text {
     :unknown_collection => "refused: there's no collection {code}"
     :out_of_numbers => "refused: {code} can't number that many boxes"
     :register_error(message) => "not recorded: {message}"
+    :keeps_crashing => "not recorded: the register keeps failing on {code}"
+    :unconfirmed(boxes) =>
+      "not confirmed, and not labelled: look for {code} {boxes} in the register before trying again"
   }
 }
 
@@ -89,7 +93,7 @@ fn run(options: Options) -> u8 {
 
   contents = io.read(options.queue.path())
   folder = grants.writable(options.register.path())
-  opened = Register.open(folder, register.file_name)
+  opened = reopen.after_crash(() => Register.open(folder, register.file_name))
   labels.prepare(options.labels.path())
   work_through(opened, queue.entries(contents), options.labels.path())
 }

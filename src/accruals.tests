@@ -1,0 +1,139 @@
+// A real crash of Python would end the test, so these tests wrap the real register in one that
+// panics on cue, which is all that a caller sees of a crash. test/crashes.sh has real ones.
+import sim
+import ./numbering { span }
+import ./register { Registers, sample_register }
+
+type Fault = works | crashes_before | crashes_after
+
+port Faults {
+  next() readonly -> Fault
+}
+
+// Has a fault for each call in turn. The calls after those work.
+shared type FaultScript { upcoming: List<Fault> = [] }
+
+FaultScript is Faults {
+  fn next(edit self) -> Fault {
+    if @upcoming.is_empty() { :works } else { @upcoming.remove(0) }
+  }
+}
+
+fn with_next_fault<R: Any, E>(call: fn() -> R fails E) -> R {
+  fault = Faults.next()
+  if fault is :crashes_before { panic("the register crashed before its work") }
+  answer = call()
+  if fault is :crashes_after { panic("the register crashed after its work") }
+  answer
+}
+
+type CrashingRegisters {}
+
+CrashingRegisters is Registers {
+  forward open
+
+  fn look_up(self, register: Register, code: Str) -> Collection? fails RegisterError {
+    with_next_fault(() => register.look_up(code))
+  }
+
+  fn record(self, register: Register, code: Str, boxes: Span) fails RegisterError {
+    with_next_fault(() => register.record(code, boxes))
+  }
+}
+
+with Faults = FaultScript {}, Registers = CrashingRegisters {}
+
+fn accrue_with(faults: [Fault], register: Register, code: Str, count: numbering.BoxCount) -> Span {
+  Faults.upcoming = copy faults
+  accrue(register, Accession { collection: code, count }).boxes
+}
+
+fn highest_issued(register: Register, code: Str) -> Int {
+  Faults.upcoming = []
+  collection = register.look_up(code) else panic("the sample has this collection")
+  collection.numbers.issued.last()?.last else 0
+}
+
+test "one crash, wherever it comes, makes no difference" {
+  sim.allow_panics(1)
+  register = sample_register()
+  crash: Fault = each(:crashes_before, :crashes_after)
+  faults: List<Fault> = if each(false, true) { [crash] } else { [:works, crash] }
+  expect accrue_with(faults, register, "MS-12", 40) == span(41, 80)
+  expect accrue_with([], register, "MS-12", 1) == span(81, 81)
+}
+
+test "an entry is given up if the register keeps crashing, and its numbers stay free" {
+  sim.allow_panics(4)
+  register = sample_register()
+  expect accrue_with([:crashes_before, :crashes_before], register, "MS-12", 5) fails :keeps_crashing
+  expect accrue_with(
+    [:works, :crashes_before, :works, :crashes_before],
+    register,
+    "MS-12",
+    5,
+  ) fails :keeps_crashing
+  expect accrue_with([], register, "MS-12", 1) == span(41, 41)
+}
+
+test "numbers that were recorded but not confirmed aren't issued again" {
+  sim.allow_panics(3)
+  register = sample_register()
+  expect accrue_with(
+    [:works, :crashes_after, :crashes_before, :crashes_before],
+    register,
+    "MS-12",
+    5,
+  ) fails :unconfirmed(Span { first: 41, last: 45 })
+  expect accrue_with([], register, "MS-12", 1) == span(46, 46)
+}
+
+test "somebody else's numbers aren't taken for this accrual's" {
+  register = sample_register()
+  register.record("MS-12", span(41, 50))
+  expect was_recorded(register, "MS-12", span(41, each(45, 60))) fails :unconfirmed(_)
+}
+
+test "a register that can't be written is reported, and not tried again" {
+  register = sample_register()
+  Registers.record.answer_next(RegisterError { message: "the disk is full" })
+  expect accrue_with([], register, "MS-12", 1) fails :register_error("the disk is full")
+  expect Registers.record.calls.size == 1
+}
+
+// `highest` is what testdata/archive/register.txt starts with.
+table Sample | code: Str | highest: Int {
+  mayor      | "MS-12"   | 40
+  society    | "SOC-3"   | 7
+  empty      | "NEW-1"   | 0
+}
+
+type SmallCount = Int where 1 <= it <= 100
+type Step { sample: Sample, count: SmallCount, faults: [Fault; 6] }
+type Steps = List<Step> where it.size <= 8
+
+test "whatever crashes, the register matches a counter for each collection" (steps: Steps) {
+  sim.allow_panics(steps.size * 6)
+  register = sample_register()
+  var counters = Sample.all.map(sample => sample.highest)
+  for step in steps {
+    edit counter = counters[Int(step.sample)]
+    expected = span(counter + 1, counter + step.count)
+    boxes = accrue_with(step.faults, register, step.sample.code, step.count) catch problem {
+      expect step.faults.count(fault => fault is not :works) >= 2
+      actual = highest_issued(register, step.sample.code)
+      if problem == :unconfirmed(expected) {
+        expect actual == counter or actual == expected.last
+      } else {
+        expect problem == :keeps_crashing and actual == counter
+      }
+
+      counter = actual
+      continue
+    }
+
+    expect boxes == expected
+    counter = expected.last
+    expect highest_issued(register, step.sample.code) == counter
+  }
+}
