@@ -92,6 +92,10 @@ fn run(options: Options) -> u8 {
   }
 
   contents = io.read(options.queue.path())
+
+  // Runs take turns. The lock is held here, since one in Python would be lost in a crash, and
+  // another run's boxes could then be mistaken for this one's.
+  _lock = io.lock("{options.register.path()}/")
   folder = grants.writable(options.register.path())
   opened = reopen.after_crash(() => Register.open(folder, register.file_name))
   labels.prepare(options.labels.path())
