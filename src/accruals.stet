@@ -7,7 +7,7 @@ import io
 import tasks
 import ./numbering { Span, highest }
 import ./queue { Accession }
-import ./register { Collection, Register, RegisterError }
+import ./register { Collection, Register, RegisterError, Registers }
 
 // Only this module can make one, so nothing else can get labels.
 pub type Accrual {
@@ -32,6 +32,11 @@ fn note_crash(code: Str) {
 }
 
 fn look_up(register: Register, code: Str) -> Collection {
+  claim if succeeds { result.numbers.is_consistent() }
+  claim if succeeds {
+    any Registers.look_up(_, asked) returned answer { asked == code and answer == result }
+  }
+
   for _ in 0..max_tries {
     found = tasks.isolated(() => register.look_up(code)) catch failure {
       if failure is RegisterError(e) { fail Problem.register_error(e.message) }
@@ -47,6 +52,11 @@ fn look_up(register: Register, code: Str) -> Collection {
 
 // A crash may come before or after the entry is written, and only the register can say which.
 fn was_recorded(register: Register, code: Str, boxes: Span) -> Bool {
+  claim if succeeds {
+    last look_up(_, code) returned found
+      and highest(found.numbers.issued) == if result { boxes.last } else { boxes.first - 1 }
+  }
+
   collection = look_up(register, code) catch _ { fail Problem.unconfirmed(boxes) }
   latest = highest(collection.numbers.issued)
   if latest != boxes.last and latest != boxes.first - 1 { fail Problem.unconfirmed(boxes) }
@@ -54,6 +64,16 @@ fn was_recorded(register: Register, code: Str, boxes: Span) -> Bool {
 }
 
 fn record(register: Register, code: Str, boxes: Span) {
+  // It tries again only if the register has said that the last try left nothing behind.
+  claim before Registers.record(_, _, _) {
+    Registers.record never called or last was_recorded(_, code, boxes) returned false
+  }
+
+  // It returns only if the register has said that it has the boxes.
+  claim if succeeds {
+    Registers.record(_, code, boxes) returned _ or last was_recorded(_, code, boxes) returned true
+  }
+
   for _ in 0..max_tries {
     tasks.isolated(() => register.record(code, boxes)) catch failure {
       if failure is RegisterError(e) { fail Problem.register_error(e.message) }
@@ -68,6 +88,33 @@ fn record(register: Register, code: Str, boxes: Span) {
 }
 
 pub fn accrue(register: Register, accession: Accession) -> Accrual {
+  // The register is only asked to record this many boxes, just after the highest that it reported.
+  claim before Registers.record(_, code, boxes) {
+    code == accession.collection
+      and boxes.last - boxes.first + 1 == accession.count
+      and any look_up(_, asked) returned found {
+        asked == code and boxes.first == highest(found.numbers.issued) + 1
+      }
+  }
+
+  // It's never asked to record a number that it reported as issued or withdrawn.
+  claim before Registers.record(_, _, boxes) {
+    any look_up returned found {
+      (every span in found.numbers.issued { span.last < boxes.first })
+        and (every span in found.numbers.withdrawn { span.last < boxes.first })
+    }
+  }
+
+  // A refused entry changes nothing.
+  claim if fails :unknown_collection or fails :out_of_numbers { Registers.record never called }
+
+  // The boxes that get labels are the ones that were recorded.
+  claim if succeeds {
+    result.collection == accession.collection and any record(_, code, boxes) returned _ {
+      code == result.collection and boxes == result.boxes
+    }
+  }
+
   collection = look_up(register, accession.collection)
   boxes = collection.numbers.next_boxes(accession.count) else fail Problem.out_of_numbers
   record(register, accession.collection, boxes)
