@@ -1,0 +1,22 @@
+#!/bin/sh
+# A register of 200,000 entries, a queue of 2,000 accessions, and one accrual of a million boxes.
+set -eu
+
+mkdir archive
+awk 'BEGIN {
+  for (c = 1; c <= 1000; c++) {
+    print "COLLECTION C-" c " Collection " c
+    for (n = 1; n <= 100; n++) {
+      print "ISSUED C-" c " " 10 * n - 9 "-" 10 * n " 1998-03-02"
+      print "WITHDRAWN C-" c " " 10 * n " 2004-11-30"
+    }
+  }
+}' > archive/register.txt
+{ seq 1000; seq 1000; } | sed 's/.*/C-& 5/' > queue
+echo 'C-1 1000000' >> queue
+
+"$PROGRAM" queue --register archive --labels labels > out
+test "$(tail -n 1 out)" = 'line 2001: C-1 boxes 1011-1001010'
+test "$(wc -l < labels)" = 1010000
+seq 1001 1001010 > expected
+grep '^C-1	' labels | cut -f 2 | tr -d 'Box ' | cmp expected -
