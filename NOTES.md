@@ -19,3 +19,22 @@
 4. A crash of the register doesn't stop the queue, and no entry is recorded twice or silently lost.
 5. A box gets a label only once the register has its number.
 6. What the cataloguers wrote in the register is never changed.
+
+## Other rules
+- A collection's code is one word, and its case matters. Its first box is number 1.
+- A number that the register lists only as withdrawn counts as issued.
+- A line of the queue that can't be understood, or whose numbers would pass 2^63 - 1, is refused
+  like one for zero boxes.
+- A call that crashes the register is tried once more, and then its entry is given up.
+- If the register crashes while recording and then can't say whether it did, the entry is reported
+  as not confirmed, with the numbers to look for, and gets no labels.
+- If the command itself is killed, the accrual after the last one that it printed may be in the
+  register without its labels. Its numbers stay used.
+- A register with an entry for an undeclared collection isn't used at all, since a mistyped code
+  could hide any collection's highest number.
+- A second `COLLECTION` line for a code changes its title. A word that isn't UTF-8 is read as Latin-1.
+- An accrual is dated today, in local time. There's a warning if the entry before it is dated later.
+- Runs on one register wait for each other. An edit by hand during a run is read before the next
+  entry.
+- The labels file can't be the queue or the register. It's created even if every entry is refused.
+- A missing register is never started afresh, though a mistyped `--register` leaves an empty folder.
