@@ -6,7 +6,10 @@ import reopen
 import ./accruals { Accrual }
 import ./labels
 import ./queue { Entry }
-import ./register { Register }
+import ./register { Register, Registers }
+
+// The claims on `accrue` cover everything that's recorded.
+claim never uses Registers.record except [accruals.accrue]
 
 // Numbers the boxes of each accession in the queue, records them and writes their labels.
 data Options {
