@@ -57,6 +57,15 @@ fn was_recorded(register: Register, code: Str, boxes: Span) -> Bool {
       and highest(found.numbers.issued) == if result { boxes.last } else { boxes.first - 1 }
   }
 
+  // It's left in doubt only if the register gives no answer, or one that fits neither outcome.
+  claim if fails {
+    look_up(_, code) failed _ or any look_up(_, asked) returned found {
+      asked == code
+        and highest(found.numbers.issued) != boxes.last
+        and highest(found.numbers.issued) != boxes.first - 1
+    }
+  }
+
   collection = look_up(register, code) catch _ { fail Problem.unconfirmed(boxes) }
   latest = highest(collection.numbers.issued)
   if latest != boxes.last and latest != boxes.first - 1 { fail Problem.unconfirmed(boxes) }
@@ -107,6 +116,30 @@ pub fn accrue(register: Register, accession: Accession) -> Accrual {
 
   // A refused entry changes nothing.
   claim if fails :unknown_collection or fails :out_of_numbers { Registers.record never called }
+
+  // An entry is turned down only for a true reason. A proof can't see a crash, only its note.
+  claim if fails :unknown_collection { Registers.look_up(_, accession.collection) returned none }
+  claim if fails :out_of_numbers {
+    any Registers.look_up(_, asked) returned some(found) {
+      asked == accession.collection
+        and highest(found.numbers.issued) + accession.count > Int.max_value()
+    }
+  }
+
+  claim if fails :register_error(_) { Registers.look_up failed _ or Registers.record failed _ }
+  claim if fails :keeps_crashing { note_crash.calls.size >= 2 }
+  claim if fails :unconfirmed(boxes) {
+    note_crash called and was_recorded(_, accession.collection, boxes) failed _
+  }
+
+  // "Not recorded" invites queueing it again, so it's never said while a write is in doubt.
+  claim if fails :register_error(_) or fails :keeps_crashing {
+    was_recorded never returned true and was_recorded never failed _
+  }
+
+  claim if fails :keeps_crashing { Registers.record.calls.size <= was_recorded.calls.size }
+  claim if fails :register_error(_) { Registers.record.calls.size <= was_recorded.calls.size + 1 }
+  claim if fails :register_error(_) { record never called or Registers.record failed _ }
 
   // The boxes that get labels are the ones that were recorded.
   claim if succeeds {

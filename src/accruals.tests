@@ -101,6 +101,13 @@ test "a register that can't be written is reported, and not tried again" {
   expect Registers.record.calls.size == 1
 }
 
+test "a register that can't be read is reported, and nothing is recorded" {
+  register = sample_register()
+  Registers.look_up.answer_next(RegisterError { message: "it has gone" })
+  expect accrue_with([], register, "MS-12", 1) fails :register_error("it has gone")
+  expect Registers.record never called
+}
+
 // `highest` is what testdata/archive/register.txt starts with.
 table Sample | code: Str | highest: Int {
   mayor      | "MS-12"   | 40

@@ -23,7 +23,14 @@ pub fn highest(spans: [Span]) -> BoxNumber {
   spans.map(span => span.last).max() else 0
 }
 
-pub fn Numbers.is_consistent(self) -> Bool { highest(@issued) >= highest(@withdrawn) }
+pub fn Numbers.is_consistent(self) -> Bool {
+  // The register's answers are held to this, so it mustn't turn down a good one either.
+  claim result == every gone in @withdrawn {
+    gone.last == 0 or any span in @issued { span.last >= gone.last }
+  }
+
+  highest(@issued) >= highest(@withdrawn)
+}
 
 spec fn shares_a_number(a: Span, b: Span) -> Bool { a.first <= b.last and b.first <= a.last }
 
