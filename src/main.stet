@@ -30,6 +30,8 @@ table Exit    | code: u8 {
 }
 
 fn report(exit: Exit, message: Str) -> u8 {
+  claim result == exit.code and io.print_error("accrue: {message}") called
+
   io.print_error("accrue: {message}")
   exit.code
 }
@@ -47,6 +49,24 @@ fn describe(problem: accruals.Problem, code: Str) -> Text {
 
 // Returns none if the entry wasn't done, after saying why.
 fn try_entry(register: Register, entry: Entry) -> Accrual? {
+  // It's sent to `accrue` once, as it was read, unless it can't be read.
+  claim accruals.accrue.calls.size <= 1
+  claim before accruals.accrue(_, accession) { Entry.accession(entry) returned accession }
+  claim Entry.accession(entry) failed _ or accruals.accrue called
+
+  // Whatever was recorded is passed on to get its labels.
+  claim every accruals.accrue returned accrual { result == accrual }
+  claim if result is some(accrual) { accruals.accrue returned accrual }
+
+  // Otherwise the reason is printed, with the entry's line number.
+  claim after Entry.accession failed mistake {
+    io.print_error("line {entry.line_number}: refused: {mistake.message}") called
+  }
+
+  claim after accruals.accrue(_, accession) failed problem {
+    io.print_error("line {entry.line_number}: {describe(problem, accession.collection)}") called
+  }
+
   accession = entry.accession() catch mistake {
     io.print_error("line {entry.line_number}: refused: {mistake.message}")
     return none
@@ -58,7 +78,66 @@ fn try_entry(register: Register, entry: Entry) -> Accrual? {
   }
 }
 
+fn summary(entry: Entry, accrual: Accrual) -> Text {
+  "line {entry.line_number}: {accrual.collection} {accrual.boxes}"
+}
+
+// Running the whole queue again would give the finished entries a second set of numbers.
+fn report_left(line_numbers: [Int]) -> u8 {
+  claim result == Exit.some_left.code and report called
+
+  lines = line_numbers.map(number => "{number}").join(", ")
+  report(:some_left, "every line is done except {lines}. Don't queue the others again.")
+}
+
 fn work_through(register: Register, entries: [Entry], labels_file: Path) -> u8 {
+  // Each entry is tried once, in order. Only labels or a report that can't be written stop that.
+  claim before try_entry(_, entry) { entries.get(try_entry.calls.size) == entry }
+  claim result == Exit.stopped.code or try_entry.calls.size == entries.size
+  claim (result == Exit.stopped.code) == (labels.write failed _ or io.write_stdout failed _)
+  claim before try_entry {
+    labels.write never failed _ and io.write_stdout never failed _
+  }
+
+  // An entry that was recorded gets its labels once, and then is reported as done.
+  claim after try_entry returned some(accrual) { labels.write(labels_file, accrual) called }
+  claim before labels.write(file, accrual) {
+    file == labels_file and last try_entry returned some(done) and done == accrual
+  }
+
+  claim before labels.write {
+    labels.write.calls.size < try_entry.calls.count(call => call.result is some(some(_)))
+  }
+
+  claim after try_entry(_, entry) returned some(accrual) {
+    labels.write failed _ or io.write_stdout("{summary(entry, accrual)}\n") called
+  }
+
+  claim before io.write_stdout(text) {
+    last try_entry(_, entry) returned some(accrual)
+      and labels.write(_, accrual) returned _
+      and text == "{summary(entry, accrual)}\n"
+  }
+
+  // The others are listed as left, and only those.
+  claim before report_left { try_entry.calls.size == entries.size }
+  claim if result == Exit.all_done.code { try_entry never returned none }
+  claim if result != Exit.all_done.code and result != Exit.stopped.code {
+    try_entry returned none and report_left returned result
+  }
+
+  claim before report_left(lines) {
+    every try_entry(_, entry) returned outcome {
+      outcome is not none or lines.has(entry.line_number)
+    }
+  }
+
+  claim before report_left(lines) {
+    every line in lines {
+      any try_entry(_, entry) returned none { entry.line_number == line }
+    }
+  }
+
   var lines_left = List<Int>()
   for entry in entries {
     accrual = try_entry(register, entry) else {
@@ -66,21 +145,17 @@ fn work_through(register: Register, entries: [Entry], labels_file: Path) -> u8 {
       continue
     }
 
-    summary = "line {entry.line_number}: {accrual.collection} {accrual.boxes}"
+    done = summary(entry, accrual)
     labels.write(labels_file, accrual) catch e {
-      return report(:stopped, "stopped after recording {summary}, whose labels are incomplete: {e}")
+      return report(:stopped, "stopped after recording {done}, whose labels are incomplete: {e}")
     }
 
-    io.write_stdout("{summary}\n") catch e {
-      return report(:stopped, "stopped after {summary}, as the report couldn't be written: {e}")
+    io.write_stdout("{done}\n") catch e {
+      return report(:stopped, "stopped after {done}, as the report couldn't be written: {e}")
     }
   }
 
-  if lines_left.is_empty() { return Exit.all_done.code }
-
-  // Running the whole queue again would give the finished entries a second set of numbers.
-  lines = lines_left.map(number => "{number}").join(", ")
-  report(:some_left, "every line is done except {lines}. Don't queue the others again.")
+  if lines_left.is_empty() { Exit.all_done.code } else { report_left(lines_left) }
 }
 
 fn labels_would_spoil_an_input(options: Options) -> Bool {
