@@ -9,6 +9,11 @@ const batch_bytes = 1 << 20
 pub fn prepare(file: Path) { io.append_lines(file, "") }
 
 pub fn write(file: Path, accrual: Accrual) {
+  // Labels are only ever added, to this file, and a failure to add some isn't hidden.
+  claim never uses files except [io.append_lines]
+  claim before io.append_lines(path) { path == file }
+  claim fails == io.append_lines failed _
+
   var batch = ""
   for number in accrual.boxes.first..=accrual.boxes.last {
     batch.add("{accrual.collection}\tBox {number}\t{accrual.title}\n")

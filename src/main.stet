@@ -11,6 +11,12 @@ import ./register { Register, Registers }
 // The claims on `accrue` cover everything that's recorded.
 claim never uses Registers.record except [accruals.accrue]
 
+// The claims on `work_through` cover every accrual and every label, and it runs at most once.
+claim never uses accruals.accrue except [try_entry]
+claim never uses try_entry except [work_through]
+claim never uses labels.write except [work_through]
+claim before work_through { work_through never called }
+
 // Numbers the boxes of each accession in the queue, records them and writes their labels.
 data Options {
   queue: cli.File,     // has a line such as "MS-12 40" for each accession
@@ -91,6 +97,8 @@ fn report_left(line_numbers: [Int]) -> u8 {
 }
 
 fn work_through(register: Register, entries: [Entry], labels_file: Path) -> u8 {
+  claim never uses files except [Registers, labels.write]
+
   // Each entry is tried once, in order. Only labels or a report that can't be written stop that.
   claim before try_entry(_, entry) { entries.get(try_entry.calls.size) == entry }
   claim result == Exit.stopped.code or try_entry.calls.size == entries.size
@@ -163,8 +171,22 @@ fn labels_would_spoil_an_input(options: Options) -> Bool {
     or io.is_same_file(options.labels.path(), "{options.register.path()}/{register.file_name}")
 }
 
-// Fails only before it has changed the register.
 fn run(options: Options) -> u8 {
+  // It works through the whole of the queue that was named, once it's this run's turn.
+  claim before work_through(_, entries, labels_file) {
+    labels_file == options.labels.path()
+      and io.lock returned _
+      and any io.read(path) returned contents {
+        path == options.queue.path() and entries == queue.entries(contents)
+      }
+  }
+
+  claim before labels.prepare { labels_would_spoil_an_input(options) returned false }
+
+  // "It couldn't start" means that the register is unchanged.
+  claim if fails or result == Exit.not_started.code { work_through never called }
+  claim every work_through returned code { succeeds and result == code }
+
   if labels_would_spoil_an_input(options) {
     return report(:not_started, "--labels can't be the queue or the register")
   }
