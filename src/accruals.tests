@@ -1,45 +1,7 @@
-// A real crash of Python would end the test, so these tests wrap the real register in one that
-// panics on cue, which is all that a caller sees of a crash. test/crashes.sh has real ones.
 import sim
+import ./faults { CrashingRegisters, Fault, FaultScript, Faults }
 import ./numbering { span }
 import ./register { Registers, sample_register }
-
-type Fault = works | crashes_before | crashes_after
-
-port Faults {
-  next() readonly -> Fault
-}
-
-// Has a fault for each call in turn. The calls after those work.
-shared type FaultScript { upcoming: List<Fault> = [] }
-
-FaultScript is Faults {
-  fn next(edit self) -> Fault {
-    if @upcoming.is_empty() { :works } else { @upcoming.remove(0) }
-  }
-}
-
-fn with_next_fault<R: Any, E>(call: fn() -> R fails E) -> R {
-  fault = Faults.next()
-  if fault is :crashes_before { panic("the register crashed before its work") }
-  answer = call()
-  if fault is :crashes_after { panic("the register crashed after its work") }
-  answer
-}
-
-type CrashingRegisters {}
-
-CrashingRegisters is Registers {
-  forward open
-
-  fn look_up(self, register: Register, code: Str) -> Collection? fails RegisterError {
-    with_next_fault(() => register.look_up(code))
-  }
-
-  fn record(self, register: Register, code: Str, boxes: Span) fails RegisterError {
-    with_next_fault(() => register.record(code, boxes))
-  }
-}
 
 with Faults = FaultScript {}, Registers = CrashingRegisters {}
 

@@ -3,7 +3,11 @@
 import server/scenarios {
   CommandResult, read_file, run_command, set_disk_fault, start_command, write_file,
 }
-import ./register { Registers }
+import sim
+import ./faults { CrashingRegisters, Fault, FaultScript, Faults }
+import ./register { RegisterError, Registers }
+
+with Faults = FaultScript {}, Registers = CrashingRegisters {}
 
 const arguments = "queue --register testdata/archive --labels labels"
 
@@ -99,5 +103,74 @@ test "it stops, and names the boxes, if their labels can't be written" with scen
     expect result.exit_code == 3
     expect result.stderr.starts_with("accrue: stopped after recording line 1: MS-12 boxes 41-42, ")
     expect Registers.record.calls.size == 1
+  })
+}
+
+test "an accrual that can't be confirmed is named, and gets no labels" with scenarios {
+  sim.allow_panics(3)
+  with_tool(() => {
+    is_written = each(true, false)
+    crash: Fault = if is_written { :crashes_after } else { :crashes_before }
+    Faults.upcoming = [:works, crash, :crashes_before, :crashes_before]
+    next = if is_written { 46 } else { 41 }
+    expect run_queue("MS-12 5\nMS-12 1") == CommandResult {
+      exit_code: 1,
+      stdout: "line 2: MS-12 box {next}\n",
+      stderr: "accrue: the register failed on MS-12. Carrying on.\n".repeat(3)
+        + "line 1: not confirmed, and not labelled: "
+        + "look for MS-12 boxes 41-45 in the register before trying again\n"
+        + "accrue: every line is done except 1. Don't queue the others again.\n",
+    }
+
+    expect read_file("labels") == "MS-12\tBox {next}\tPapers of Mayor Ada Brandt\n"
+  })
+}
+
+test "an entry that the register turns down is given the register's reason" with scenarios {
+  with_tool(() => {
+    error = RegisterError { message: "the disk is full" }
+    if each(true, false) {
+      Registers.look_up.answer_next(error)
+    } else {
+      Registers.record.answer_next(error)
+    }
+
+    expect run_queue("MS-12 5\nMS-12 1") == CommandResult {
+      exit_code: 1,
+      stdout: "line 2: MS-12 box 41\n",
+      stderr: """
+        line 1: not recorded: the disk is full
+        accrue: every line is done except 1. Don't queue the others again.
+
+        """,
+    }
+
+    expect read_file("labels") == "MS-12\tBox 41\tPapers of Mayor Ada Brandt\n"
+  })
+}
+
+test "an entry that keeps crashing the register is reported as not recorded" with scenarios {
+  sim.allow_panics(2)
+  with_tool(() => {
+    Faults.upcoming = [:works, :crashes_before, :works, :crashes_before]
+    expect run_queue("MS-12 5\nMS-12 1") == CommandResult {
+      exit_code: 1,
+      stdout: "line 2: MS-12 box 41\n",
+      stderr: "accrue: the register failed on MS-12. Carrying on.\n".repeat(2)
+        + "line 1: not recorded: the register keeps failing on MS-12\n"
+        + "accrue: every line is done except 1. Don't queue the others again.\n",
+    }
+
+    expect read_file("labels") == "MS-12\tBox 41\tPapers of Mayor Ada Brandt\n"
+  })
+}
+
+test "it says why if the register can't be opened" with scenarios {
+  with_tool(() => {
+    Registers.open.answer_next(RegisterError { message: "line 3 is damaged" })
+    expect run_queue("MS-12 1") == CommandResult {
+      exit_code: 2,
+      stderr: "accrue: testdata/archive/register.txt: line 3 is damaged\n",
+    }
   })
 }
