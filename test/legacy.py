@@ -1,6 +1,7 @@
 #!/usr/bin/env python3
 """Tests the Python register by itself. It runs in an empty folder."""
 
+import contextlib
 import errno
 import multiprocessing
 import os
@@ -26,6 +27,24 @@ def crashes(action):
     child.start()
     child.join()
     return child.exitcode == 70
+
+
+@contextlib.contextmanager
+def watching_syncs():
+    """Gives a list of what the file held at each sync. A power cut could leave just the last."""
+    synced, fsync = [], os.fsync
+
+    def sync(file):
+        fsync(file)
+        if os.path.samestat(os.fstat(file), FILE.stat()):
+            synced.append(FILE.read_text())
+
+    with mock.patch("os.fsync", sync):
+        yield synced
+
+
+def failing_sync():
+    return mock.patch("os.fsync", side_effect=OSError(errno.EIO, "Input/output error"))
 
 
 class Reading(unittest.TestCase):
@@ -112,6 +131,38 @@ class Recording(unittest.TestCase):
         book = register("ISSUED A 1-5 c.1962\n")
         self.assertTrue(crashes(lambda: book.record("A", 6, 8)))
         self.assertEqual(Register(FILE).collection("A").issued, [(1, 8)])
+
+
+class Syncing(unittest.TestCase):
+    """Labels are written on the register's word, so it mustn't give that for what's only in memory."""
+
+    def test_an_entry_is_on_the_disk_when_record_returns(self):
+        book = register("ISSUED A 1-5 1998-03-02")
+        for first, last in [(6, 8), (9, 9)]:
+            with watching_syncs() as synced:
+                book.record("A", first, last)
+            self.assertIn(f"ISSUED A {first}-{last} ", FILE.read_text())
+            self.assertEqual(synced[-1:], [FILE.read_text()])
+
+    def test_an_entry_left_by_a_crash_is_on_the_disk_before_it_is_reported(self):
+        book = register()
+        FILE.write_text(FILE.read_text() + "ISSUED A 1-5 2027-01-07 accrual\n")
+        for opened in [lambda: book, lambda: Register(FILE)]:
+            with watching_syncs() as synced:
+                self.assertEqual(opened().collection("A").issued, [(1, 5)])
+            self.assertEqual(synced[-1:], [FILE.read_text()])
+
+    def test_an_entry_that_cannot_be_synced_is_not_recorded(self):
+        book = register()
+        before = FILE.read_text()
+        with failing_sync(), self.assertRaisesRegex(RegisterError, "can't write"):
+            book.record("A", 1, 40)
+        self.assertEqual(FILE.read_text(), before)
+        self.assertEqual(book.collection("A").issued, [])
+
+    def test_a_register_that_cannot_be_synced_is_not_used(self):
+        with failing_sync():
+            self.assertRaises(RegisterError, register)
 
 
 unittest.main()
