@@ -28,6 +28,8 @@
 - A call that crashes the register is tried once more, and then its entry is given up.
 - If the register crashes while recording and then can't say whether it did, the entry is reported
   as not confirmed, with the numbers to look for, and gets no labels.
+- A write to the register that fails is undone, unless a cataloguer has added to the file meanwhile.
+  It's then left there, and handled like a crash while recording.
 - If the command itself is killed, the accrual after the last one that it printed may be in the
   register without its labels. Its numbers stay used.
 - A register with an entry for an undeclared collection isn't used at all, since a mistyped code

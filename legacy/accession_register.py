@@ -141,7 +141,12 @@ class Register:
                     written += os.write(file, text[written:])
                 os.fsync(file)
             except OSError as error:
-                os.ftruncate(file, before.st_size)
+                if written:
+                    # Undoing it would cut off a line that somebody else has added since. Without
+                    # that, the file has changed, so this mustn't be a RegisterError.
+                    if os.fstat(file).st_size != before.st_size + written:
+                        raise
+                    os.ftruncate(file, before.st_size)
                 raise RegisterError(f"can't write to the register: {error.strerror}") from error
 
             # If the file grew by more than this entry, the next call has to read it again.

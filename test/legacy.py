@@ -133,6 +133,49 @@ class Recording(unittest.TestCase):
         self.assertEqual(Register(FILE).collection("A").issued, [(1, 8)])
 
 
+class EditsDuringAWrite(unittest.TestCase):
+    """A cataloguer takes no lock, so their line can arrive at any point."""
+
+    LINE = "WITHDRAWN A 50 2027-01-07 by hand\n"
+
+    def add_line_before(self, name, call):
+        def interrupted(*args):
+            with FILE.open("a") as file:
+                file.write(self.LINE)
+            return call(*args)
+
+        return mock.patch(name, interrupted)
+
+    def test_a_line_added_after_the_numbers_were_checked_stops_the_write(self):
+        book = register()
+        before = FILE.read_text()
+        with self.add_line_before("os.open", os.open):
+            self.assertRaisesRegex(RegisterError, "somebody else", book.record, "A", 1, 60)
+        self.assertEqual(FILE.read_text(), before + self.LINE)
+
+    def test_a_line_added_during_the_sync_is_read_next_time(self):
+        book = register()
+        with self.add_line_before("os.fsync", os.fsync):
+            book.record("A", 1, 5)
+        self.assertEqual(book.collection("A").issued, [(1, 5), (50, 50)])
+
+    def test_a_failed_sync_never_cuts_off_a_line_added_meanwhile(self):
+        book = register()
+        with failing_sync() as sync, self.add_line_before("os.fsync", sync):
+            # A RegisterError would say that the entry isn't in the file.
+            self.assertRaises(OSError, book.record, "A", 1, 5)
+        self.assertTrue(FILE.read_text().endswith(self.LINE))
+        self.assertEqual(book.collection("A").issued, [(1, 5), (50, 50)])
+
+    def test_a_failed_write_never_cuts_off_a_line_added_meanwhile(self):
+        book = register()
+        before = FILE.read_text()
+        write = mock.Mock(side_effect=OSError(errno.ENOSPC, "No space left on device"))
+        with self.add_line_before("os.write", write):
+            self.assertRaisesRegex(RegisterError, "No space", book.record, "A", 1, 5)
+        self.assertEqual(FILE.read_text(), before + self.LINE)
+
+
 class Syncing(unittest.TestCase):
     """Labels are written on the register's word, so it mustn't give that for what's only in memory."""
 
