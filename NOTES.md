@@ -25,6 +25,7 @@
 - A number that the register lists only as withdrawn counts as issued.
 - A line of the queue that can't be understood, or whose numbers would pass 2^63 - 1, is refused
   like one for zero boxes.
+- A queue's lines end in LF or CR LF. A line with a lone CR inside is refused, even a comment.
 - A call that crashes the register is tried once more, and then its entry is given up.
 - If the register crashes while recording and then can't say whether it did, the entry is reported
   as not confirmed, with the numbers to look for, and gets no labels.

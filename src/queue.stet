@@ -5,6 +5,7 @@ pub data Accession { collection: Text, count: BoxCount }
 
 pub table Mistake | message: Str {
   not_utf8        | "the line isn't UTF-8"
+  lone_return     | "lines have to end in LF or CR LF, and not in CR alone"
   wrong_shape     | "expected a collection and a box count, as in MS-12 40"
   not_a_count     | "the box count has to be written in digits alone"
   zero_boxes      | "an accrual needs at least one box"
@@ -22,7 +23,10 @@ pub fn entries(contents: [u8]) -> List<Entry> {
   for line in (contents.strip_prefix(byte_order_mark) else contents).split('\n') {
     line_number += 1
     text = line.trim()
-    if not text.is_empty() and not text.starts_with("#") { found.push(Entry { line_number, text }) }
+
+    // After a lone CR, an editor may show what follows as entries, so they can't go unmentioned.
+    is_comment = text.starts_with("#") and not text.has('\r')
+    if not text.is_empty() and not is_comment { found.push(Entry { line_number, text }) }
   }
 
   found
@@ -30,6 +34,7 @@ pub fn entries(contents: [u8]) -> List<Entry> {
 
 pub fn Entry.accession(self) -> Accession {
   line = @text.utf8() else fail Mistake.not_utf8
+  if line.has('\r') { fail Mistake.lone_return }
   [collection, digits] = line.words().list() else fail Mistake.wrong_shape
   if not digits.bytes.all(byte => byte.is_digit()) { fail Mistake.not_a_count }
   number = digits.parse_digits(10) else fail Mistake.too_large

@@ -7,6 +7,12 @@ test "blank lines and comments are skipped, but counted" {
   expect found[1].accession() == Accession { collection: "SOC-3", count: 2 }
 }
 
+test "a queue whose lines end in CR alone is refused, even if it starts with a comment" {
+  found = entries(each("# Tuesday\rMS-12 40\rSOC-3 1\r", "MS-12 40\rSOC-3 1\r"))
+  expect found.size == 1
+  expect found[0].accession() fails :lone_return
+}
+
 test "an empty queue has no entries" { expect entries("").is_empty() }
 
 test "zero boxes are refused" { expect read(each("MS-12 0", "MS-12 000")) fails :zero_boxes }
