@@ -17,8 +17,30 @@ pub data Entry { line_number: Int, text: [u8] }
 
 const byte_order_mark = "\u{feff}"
 
+spec fn lines_of(contents: [u8]) -> [[u8]] {
+  (contents.strip_prefix(byte_order_mark) else contents).split('\n').remaining()
+}
+
+spec fn is_skipped(line: [u8]) -> Bool {
+  text = line.trim()
+  text.size == 0 or (text[0] == '#' and not text.has('\r'))
+}
+
 // Returns the lines that aren't blank or comments.
 pub fn entries(contents: [u8]) -> List<Entry> {
+  // No line is lost or taken twice, and each entry has its own line's number and text.
+  claim every at, line in lines_of(contents) {
+    is_skipped(line) or any entry in result { entry.line_number == at + 1 }
+  }
+
+  claim every entry in result {
+    lines_of(contents).get(entry.line_number - 1) is some(line)
+      and not is_skipped(line)
+      and entry.text == line.trim()
+  }
+
+  claim every at in 1..result.size { result[at - 1].line_number < result[at].line_number }
+
   var found = List<Entry>(), line_number = 0
   for line in (contents.strip_prefix(byte_order_mark) else contents).split('\n') {
     line_number += 1
@@ -32,7 +54,24 @@ pub fn entries(contents: [u8]) -> List<Entry> {
   found
 }
 
+spec fn asks_for_boxes(text: [u8]) -> Bool {
+  text.utf8() is some(line)
+    and not line.has('\r')
+    and line.words().list() is [_, digits]
+    and digits.parse_digits(10) is some(count)
+    and count >= 1
+}
+
 pub fn Entry.accession(self) -> Accession {
+  // It's accepted just if it has a code and a count above zero, and is then read as written.
+  claim succeeds == asks_for_boxes(@text)
+  claim if succeeds {
+    @text.utf8() is some(line)
+      and line.words().list() is [code, digits]
+      and result.collection == code
+      and digits.parse_digits(10) == result.count
+  }
+
   line = @text.utf8() else fail Mistake.not_utf8
   if line.has('\r') { fail Mistake.lone_return }
   [collection, digits] = line.words().list() else fail Mistake.wrong_shape
