@@ -1,0 +1,117 @@
+#!/usr/bin/env python3
+"""Runs the built program on drawn registers and queues, and compares it with a plain model.
+
+The registers have overlaps, entries out of order, withdrawn numbers above the issued ones, and both
+kinds of old entry, so the crashes are real. To draw more, give a number of seeds as the argument.
+"""
+
+import os
+import random
+import subprocess
+import sys
+from collections import Counter
+from dataclasses import dataclass, field
+from pathlib import Path
+
+REGISTER, QUEUE, LABELS = Path("archive/register.txt"), Path("queue"), Path("labels")
+
+# Each is nearly another, and the last is never declared.
+*CODES, UNKNOWN = ["MS-1", "MS-12", "ms-1", "MS"]
+
+# Counts what the draws have led to, so that they can't drift into testing nothing.
+reached = Counter()
+
+
+@dataclass
+class Collection:
+    issued: set = field(default_factory=set)
+    withdrawn: set = field(default_factory=set)
+    is_unreadable: bool = False
+
+
+def draw_entry(rng, code, collection):
+    if rng.random() < 0.03:
+        collection.is_unreadable = True
+        return f"ISSUED {code} {rng.choice(['1-14a', '9-2', '1 - 40'])} n.d."
+
+    # These run past 9 and 99, where the order of the digits isn't that of the numbers.
+    first = rng.choice([1, 90]) + rng.randrange(12)
+    last = first + rng.choice([0, 0, 1, 3, 20, 100])
+    kind = rng.choice(["ISSUED", "ISSUED", "WITHDRAWN"])
+    (collection.issued if kind == "ISSUED" else collection.withdrawn).update(range(first, last + 1))
+    boxes = rng.choice([f"{first}-{last}", f"{first:03}-{last:03}"]) if last > first else first
+    date = rng.choice(["1998-03-02", "2004-11-30", "9999-12-31", "1998-02-30", "c.1962", "n.d."])
+    return rng.choice([" ", "\t"]).join([kind, code, f"{boxes}", date, rng.choice(["", "see 500-600"])])
+
+
+def draw_register(rng):
+    model = {code: Collection() for code in CODES}
+    lines = [f"COLLECTION {code} Papers of {code}" for code in CODES] + ["", "# ISSUED MS-1 700 n.d."]
+    lines += [draw_entry(rng, code, model[code]) for code in rng.choices(CODES, k=rng.randrange(14))]
+    rng.shuffle(lines)
+    line_end = rng.choice(["\n", "\r\n", "\r"])
+    REGISTER.write_bytes((line_end.join(lines) + rng.choice(["", line_end])).encode())
+    return model
+
+
+def expected_outcome(model, queue):
+    """Works through the queue as the spec says, and adds the new numbers to the model."""
+    done, left, entries, labels = [], {}, [], []
+    for line, (code, count) in enumerate(queue, 1):
+        collection = model.get(code)
+        if count == 0:
+            left[line] = "refused: an accrual needs at least one box"
+        elif collection is None:
+            left[line] = f"refused: there's no collection {code}"
+        elif collection.is_unreadable:
+            left[line] = f"not recorded: the register keeps failing on {code}"
+            reached["an unreadable entry"] += 1
+        else:
+            first = max(collection.issued | collection.withdrawn, default=0) + 1
+            last = first + count - 1
+            reached["an empty collection"] += first == 1
+            reached["a withdrawn number above the issued"] += first - 1 in collection.withdrawn - collection.issued
+            collection.issued.update(range(first, last + 1))
+            done.append(f"line {line}: {code} " + (f"boxes {first}-{last}" if count > 1 else f"box {first}"))
+            entries.append(["ISSUED", code, f"{first}-{last}"])
+            labels += [f"{code}\tBox {number}\tPapers of {code}" for number in range(first, last + 1)]
+
+    errors = [f"line {line}: {reason}" for line, reason in left.items()]
+    if left:
+        errors.append(f"accrue: every line is done except {', '.join(map(str, left))}. Don't queue the others again.")
+    return {"exit code": 1 if left else 0, "done": done, "errors": errors, "entries": entries, "labels": labels}
+
+
+def actual_outcome(queue):
+    QUEUE.write_text("".join(f"{code} {count}\n" for code, count in queue))
+    LABELS.unlink(missing_ok=True)
+    before = REGISTER.read_bytes()
+    command = [os.environ["PROGRAM"], QUEUE, "--register", REGISTER.parent, "--labels", LABELS]
+    run = subprocess.run(command, capture_output=True, text=True, timeout=60)
+    after = REGISTER.read_bytes()
+    assert after.startswith(before), f"{before} became {after}"
+    reached["a crash after a write"] += run.stderr.count("can't read this date")
+    return {
+        "exit code": run.returncode,
+        "done": run.stdout.splitlines(),
+        "errors": [line for line in run.stderr.splitlines() if line.startswith(("line ", "accrue: every"))],
+        "entries": [line.split()[:3] for line in after[len(before):].decode().splitlines() if line],
+        "labels": LABELS.read_text().splitlines(),
+    }
+
+
+def check(seed):
+    rng = random.Random(seed)
+    model = draw_register(rng)
+    for _day in range(2):
+        queue = [(rng.choice(CODES * 3 + [UNKNOWN]), rng.choice([0, 1, 1, 2, 3, 40])) for _ in range(rng.randrange(7))]
+        inputs = f"seed {seed}, with the queue {queue} and the register {REGISTER.read_bytes()}"
+        expected, actual = expected_outcome(model, queue), actual_outcome(queue)
+        assert actual == expected, f"{inputs}\nexpected {expected}\nbut got  {actual}"
+
+
+REGISTER.parent.mkdir(exist_ok=True)
+for seed in range(int(sys.argv[1]) if len(sys.argv) > 1 else 80):
+    check(seed)
+assert len(reached) == 4 and min(reached.values()) >= 10, reached
+print(dict(reached))
