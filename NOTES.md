@@ -32,7 +32,10 @@
 - A write to the register that fails is undone, unless a cataloguer has added to the file meanwhile.
   It's then left there, and handled like a crash while recording.
 - If the command itself is killed, the accrual after the last one that it printed may be in the
-  register without its labels. Its numbers stay used.
+  register without all of its labels. Its numbers stay used. If its entry was cut short before the
+  end of the date, that's an entry that can't be read, which a cataloguer has to mend.
+- If the register can't be reopened after a crash, entries aren't recorded until it can be. It's
+  tried again for each one.
 - A register with an entry for an undeclared collection isn't used at all, since a mistyped code
   could hide any collection's highest number.
 - A second `COLLECTION` line for a code changes its title. A word that isn't UTF-8 is read as Latin-1.

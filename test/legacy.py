@@ -120,6 +120,20 @@ class Recording(unittest.TestCase):
         self.assertEqual(FILE.read_text(), before)
         book.record("A", 1, 40)
 
+    def test_an_entry_that_was_cut_short_is_never_read_as_fewer_boxes(self):
+        book = register("ISSUED A 1-3 1998-03-02\n")
+        start = FILE.stat().st_size
+        book.record("A", 4, 567)
+        whole = FILE.read_text()
+        for end in range(start + 1, len(whole)):
+            FILE.write_text(whole[:end])
+            if end <= start + len("ISSUED "):
+                self.assertRaises(RegisterError, Register, FILE)
+            elif end < whole.index(" accrual"):
+                self.assertTrue(crashes(lambda: Register(FILE).collection("A")), whole[:end])
+            else:
+                self.assertEqual(Register(FILE).collection("A").issued, [(1, 567)])
+
     def test_a_missing_register_is_not_started_again(self):
         book = register()
         FILE.unlink()

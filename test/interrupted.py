@@ -1,0 +1,171 @@
+#!/usr/bin/env python3
+"""Kills the built program in mid-queue, and changes the register under it. It runs in an empty folder."""
+
+import contextlib
+import os
+import random
+import signal
+import subprocess
+import time
+import unittest
+from pathlib import Path
+
+REGISTER, QUEUE, LABELS = Path("archive/register.txt"), Path("queue"), Path("labels")
+COMMAND = [os.environ["PROGRAM"], QUEUE, "--register", REGISTER.parent, "--labels", LABELS]
+
+# OLD-1's date crashes the register just after its next entry is written.
+ORIGINAL = """\
+COLLECTION MS-12 Mayor
+ISSUED MS-12 1-40 1998-03-02
+COLLECTION OLD-1 Society
+ISSUED OLD-1 1-6 c.1962
+"""
+
+
+def recorded():
+    """Returns the code and boxes of each accrual, as in "MS-12 41-42"."""
+    lines = REGISTER.read_text().splitlines()
+    return [" ".join(line.split()[1:3]) for line in lines if line.endswith(" accrual")]
+
+
+def labelled():
+    """Returns the code and number of each label, as in "MS-12 41"."""
+    return [" ".join(line.split("\t")[:2]).replace("Box ", "") for line in LABELS.read_text().splitlines()]
+
+
+def wait_until(is_ready):
+    deadline = time.monotonic() + 60
+    while not is_ready():
+        assert time.monotonic() < deadline, "the program never got that far"
+        time.sleep(0.005)
+
+
+def run_to_the_end(queue):
+    QUEUE.write_text(queue)
+    return subprocess.run(COMMAND, capture_output=True, text=True, timeout=60, check=True).stdout.splitlines()
+
+
+def full_pipe():
+    """Returns a pipe's two ends, and how many empty lines it took to fill it."""
+    reader, writer = os.pipe()
+    os.set_blocking(writer, False)
+    size = 0
+    with contextlib.suppress(BlockingIOError):
+        while True:
+            size += os.write(writer, b"\n" * 512)
+    os.set_blocking(writer, True)
+    return reader, writer, size
+
+
+PAUSE = "pause"
+
+
+class HeldRun:
+    """A run whose standard error is full, so that it waits at its first message until that's read.
+
+    A PAUSE in the queue becomes so many refused entries that the run has to wait there again.
+    """
+
+    def __init__(self, test, *queue):
+        reader, writer, size = full_pipe()
+        QUEUE.write_text("".join("MS-12 0\n" * (size // 10) if line == PAUSE else f"{line}\n" for line in queue))
+        self.errors = test.enterContext(open(reader))
+        self.process = test.enterContext(subprocess.Popen(COMMAND, stdout=subprocess.PIPE, stderr=writer, text=True))
+        test.addCleanup(self.process.kill)
+        os.close(writer)
+
+    def next_reason(self):
+        return next(line for line in self.errors if line.startswith("line ")).rstrip()
+
+    def finish(self):
+        """Returns the exit code, and what's reported as done without its line numbers."""
+        self.errors.read()
+        return self.process.wait(), [line.rstrip().split(": ")[1] for line in self.process.stdout]
+
+
+class Case(unittest.TestCase):
+    def setUp(self):
+        REGISTER.parent.mkdir(exist_ok=True)
+        REGISTER.write_text(ORIGINAL)
+        LABELS.write_text("")
+
+
+class Killed(Case):
+    def test_numbers_that_were_recorded_but_not_labelled_stay_used(self):
+        run = HeldRun(self, "MS-12 2", "OLD-1 3", "MS-12 1")
+        wait_until(lambda: "OLD-1 7-9" in recorded())
+        run.process.kill()
+        self.assertEqual(run.finish(), (-9, ["MS-12 boxes 41-42"]))
+
+        self.assertEqual(run_to_the_end("OLD-1 1\nMS-12 1\n"), ["line 1: OLD-1 box 10", "line 2: MS-12 box 43"])
+        self.assertEqual(recorded(), ["MS-12 41-42", "OLD-1 7-9", "OLD-1 10-10", "MS-12 43-43"])
+        self.assertEqual(labelled(), ["MS-12 41", "MS-12 42", "OLD-1 10", "MS-12 43"])
+
+    def test_no_number_is_issued_twice_wherever_it_is_killed(self):
+        QUEUE.write_text("MS-12 2\n" * 10_000)  # Its report overflows a pipe, so it can't finish first.
+        rng, printed, in_doubt = random.Random(1), [], set()
+        for _ in range(25):
+            with subprocess.Popen(COMMAND, stdout=subprocess.PIPE, text=True) as process:
+                lines = [process.stdout.readline()]
+                time.sleep(rng.uniform(0, 0.02))
+                # A write that's under way gets to finish. legacy.py cuts one short at every byte.
+                process.send_signal(signal.SIGSTOP)
+                time.sleep(0.01)
+                process.kill()
+                lines += process.stdout
+            self.assertEqual(process.returncode, -9)
+            printed += [int(line.split()[-1].split("-")[0]) for line in lines]
+            in_doubt.add(printed[-1] + 2)
+
+        [last_line] = run_to_the_end("MS-12 2\n")
+        firsts = range(41, 41 + 2 * len(recorded()), 2)
+        printed.append(firsts[-1])
+        self.assertEqual(last_line, f"line 1: MS-12 boxes {firsts[-1]}-{firsts[-1] + 1}")
+        self.assertTrue(REGISTER.read_text().startswith(ORIGINAL))
+        self.assertEqual(recorded(), [f"MS-12 {first}-{first + 1}" for first in firsts])
+
+        # Only the accrual just after a killed run's last line may lack its line or its labels.
+        self.assertEqual(printed, sorted(set(printed)))
+        self.assertLessEqual(set(firsts) - set(printed), in_doubt)
+        numbers = [int(label.split()[1]) for label in labelled()]
+        self.assertEqual(numbers, sorted(set(numbers)))
+        self.assertLessEqual({*printed, *(first + 1 for first in printed)}, set(numbers))
+        self.assertLessEqual(set(numbers), set(range(41, firsts[-1] + 2)))
+
+
+class ChangedMeanwhile(Case):
+    def check_failure_to_reopen(self, damage):
+        run = HeldRun(self, "OLD-1 3", "MS-12 5", PAUSE, "OLD-1 1", "MS-12 2")
+        wait_until(lambda: recorded() == ["OLD-1 7-9"])
+        intact = REGISTER.read_text()
+        damage()
+        self.assertEqual(
+            run.next_reason(),
+            "line 1: not confirmed, and not labelled: look for OLD-1 boxes 7-9 in the register before trying again",
+        )
+        self.assertEqual(run.next_reason(), "line 2: not recorded: the register keeps failing on MS-12")
+        self.assertEqual(labelled(), [])
+
+        # Once it's mended, the same run reopens it, and leaves the unconfirmed numbers alone.
+        REGISTER.write_text(intact)
+        self.assertEqual(run.finish(), (1, ["OLD-1 box 10", "MS-12 boxes 41-42"]))
+        self.assertEqual(recorded(), ["OLD-1 7-9", "OLD-1 10-10", "MS-12 41-42"])
+        self.assertEqual(labelled(), ["OLD-1 10", "MS-12 41", "MS-12 42"])
+
+    def test_the_register_has_gone_when_it_is_reopened(self):
+        self.check_failure_to_reopen(REGISTER.unlink)
+
+    def test_the_register_has_a_mistyped_code_when_it_is_reopened(self):
+        self.check_failure_to_reopen(lambda: REGISTER.write_text(REGISTER.read_text() + "ISSUED MS-21 41 n.d.\n"))
+
+    def test_a_register_that_an_editor_has_replaced_is_read_before_the_next_entry(self):
+        run = HeldRun(self, "MS-12 2", PAUSE, "MS-12 1")
+        run.next_reason()
+        saved = REGISTER.with_suffix(".new")
+        saved.write_text(REGISTER.read_text() + "WITHDRAWN MS-12 60 2004-11-30\n")
+        saved.replace(REGISTER)
+        self.assertEqual(run.finish(), (1, ["MS-12 boxes 41-42", "MS-12 box 61"]))
+        self.assertEqual(recorded(), ["MS-12 41-42", "MS-12 61-61"])
+
+
+unittest.main()
