@@ -1,17 +1,19 @@
 #!/usr/bin/env python3
-"""Tests the Python register by itself. It runs in an empty folder."""
+"""Tests the Python register and its glue by themselves. It runs in an empty folder."""
 
 import contextlib
 import errno
 import multiprocessing
 import os
+import runpy
 import sys
 import unittest
 from pathlib import Path
 from unittest import mock
 
 sys.dont_write_bytecode = True
-sys.path.insert(0, str(Path(__file__).resolve().parent.parent / "legacy"))
+PROJECT = Path(__file__).resolve().parent.parent
+sys.path.insert(0, str(PROJECT / "legacy"))
 from accession_register import Register, RegisterError
 
 FILE = Path("register.txt")
@@ -66,6 +68,16 @@ class Reading(unittest.TestCase):
         self.assertEqual(book.collection("A").issued, [])
         FILE.write_text(FILE.read_text() + "ISSUED A 7 n.d.\n")
         self.assertEqual(book.collection("A").issued, [(7, 7)])
+
+    def test_notices_an_edit_that_keeps_the_size(self):
+        # An edit in place has a new time. A file that's put in its place may have the same one.
+        for saved, later_ns in [(FILE, 2_000_000_000), (Path("saved.txt"), 0)]:
+            book = register("ISSUED A 1-40 n.d.\n")
+            modified = FILE.stat().st_mtime_ns + later_ns
+            saved.write_text(FILE.read_text().replace("1-40", "1-90"))
+            os.utime(saved, ns=(modified, modified))
+            saved.replace(FILE)
+            self.assertEqual(book.collection("A").issued, [(1, 90)])
 
     def test_refuses_an_entry_that_belongs_to_no_collection(self):
         for entry in ["ISSUED B 1 n.d.", "ISSUED"]:
@@ -220,6 +232,26 @@ class Syncing(unittest.TestCase):
     def test_a_register_that_cannot_be_synced_is_not_used(self):
         with failing_sync():
             self.assertRaises(RegisterError, register)
+
+
+class Glue(unittest.TestCase):
+    """The command reports a RegisterError as "not recorded" without asking again."""
+
+    class StetError(Exception):
+        pass
+
+    def test_only_a_failure_that_changed_nothing_is_passed_on_as_an_error(self):
+        with mock.patch.dict(sys.modules, stet=mock.Mock(RegisterError=self.StetError)):
+            glue = runpy.run_path(str(PROJECT / "src/register.py"))
+        register()
+        book, boxes = glue["Register"].open(".", FILE.name), mock.Mock(first=1, last=5)
+        with failing_sync():
+            self.assertRaises(self.StetError, book.record, "A", boxes)
+
+        book.look_up("A")
+        with failing_sync(), mock.patch("os.ftruncate", side_effect=OSError(errno.EROFS, "Read-only file system")):
+            self.assertRaises(OSError, book.record, "A", boxes)
+        self.assertIn("ISSUED A 1-5 ", FILE.read_text())
 
 
 unittest.main()
