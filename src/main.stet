@@ -182,10 +182,11 @@ fn run(options: Options) -> u8 {
   }
 
   claim before labels.prepare { labels_would_spoil_an_input(options) returned false }
+  claim if succeeds {
+    labels_would_spoil_an_input(options) returned true or work_through called
+  }
 
-  // "It couldn't start" means that the register is unchanged.
-  claim if fails or result == Exit.not_started.code { work_through never called }
-  claim every work_through returned code { succeeds and result == code }
+  claim if fails { work_through never called }
 
   if labels_would_spoil_an_input(options) {
     return report(:not_started, "--labels can't be the queue or the register")
@@ -203,6 +204,10 @@ fn run(options: Options) -> u8 {
 }
 
 fn main() -> u8 {
+  // "It couldn't start" means that the register is unchanged.
+  claim if result == Exit.not_started.code { work_through never called }
+  claim every work_through returned code { result == code }
+
   options = cli.read<Options>("accrue") catch e { return cli.report(e) }
   run(options) catch failure {
     report(:not_started, match failure {
