@@ -132,6 +132,18 @@ class Recording(unittest.TestCase):
         self.assertEqual(FILE.read_text(), before)
         book.record("A", 1, 40)
 
+    def test_an_entry_is_not_issued_again_after_the_file_fails_to_close(self):
+        book, close = register(), os.close
+
+        def close_and_fail(file):
+            close(file)
+            raise OSError(errno.EIO, "Input/output error")
+
+        with mock.patch("os.close", close_and_fail):
+            self.assertRaises(OSError, book.record, "A", 1, 5)
+        self.assertEqual(book.collection("A").issued, [(1, 5)])
+        self.assertRaises(RegisterError, book.record, "A", 1, 5)
+
     def test_an_entry_that_was_cut_short_is_never_read_as_fewer_boxes(self):
         book = register("ISSUED A 1-3 1998-03-02\n")
         start = FILE.stat().st_size
