@@ -3,6 +3,7 @@
 
 import contextlib
 import errno
+import itertools
 import multiprocessing
 import os
 import runpy
@@ -22,6 +23,11 @@ FILE = Path("register.txt")
 def register(entries=""):
     FILE.write_text(f"COLLECTION A Papers of A\n{entries}")
     return Register(FILE)
+
+
+def add_by_hand(line):
+    with FILE.open("a") as file:
+        file.write(line)
 
 
 def crashes(action):
@@ -178,8 +184,7 @@ class EditsDuringAWrite(unittest.TestCase):
 
     def add_line_before(self, name, call):
         def interrupted(*args):
-            with FILE.open("a") as file:
-                file.write(self.LINE)
+            add_by_hand(self.LINE)
             return call(*args)
 
         return mock.patch(name, interrupted)
@@ -212,6 +217,59 @@ class EditsDuringAWrite(unittest.TestCase):
         with self.add_line_before("os.write", write):
             self.assertRaisesRegex(RegisterError, "No space", book.record, "A", 1, 5)
         self.assertEqual(FILE.read_text(), before + self.LINE)
+
+
+def interrupt(action, step, interruption):
+    """Runs the action, and the interruption before the module's step-th line. Says whether it got there."""
+    steps = itertools.count()
+
+    def trace(frame, event, _arg):
+        if event == "line" and next(steps) == step:
+            interruption()
+        return trace if frame.f_globals["__name__"] == Register.__module__ else None
+
+    sys.settrace(trace)
+    try:
+        action()
+    finally:
+        sys.settrace(None)
+    return next(steps) > step
+
+
+class AtEveryStep(unittest.TestCase):
+    """Whatever happens during a call, the register's next answers are what its file says.
+
+    The command relies on that after an exception, which leaves the process running and so doesn't reopen it.
+    """
+
+    ENTRIES = "ISSUED A 1-40 1998-03-02\nCOLLECTION B\nISSUED B 1-40 1998-03-02\n"
+
+    def check(self, interruption):
+        for must_read_again in [False, True]:
+            for step in itertools.count():
+                book = register(self.ENTRIES)
+                book.collection("B")
+                if must_read_again:
+                    add_by_hand("ISSUED B 45 1999-01-01\n")
+
+                try:
+                    if not interrupt(lambda: book.record("A", 41, 42), step, interruption):
+                        break
+                    was_written = True
+                except RegisterError:
+                    was_written = False
+                except MemoryError:
+                    was_written = None
+
+                place = f"at step {step}, with must_read_again = {must_read_again}"
+                if was_written is not None:
+                    self.assertEqual(FILE.read_text().count("ISSUED A 41-42 "), int(was_written), place)
+                for code in "AB":
+                    self.assertEqual(book.collection(code), Register(FILE).collection(code), place)
+            self.assertGreater(step, 30)
+
+    def test_a_failure(self):
+        self.check(mock.Mock(side_effect=MemoryError))
 
 
 class Syncing(unittest.TestCase):
