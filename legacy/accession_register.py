@@ -89,6 +89,9 @@ def _version(stat):
 
 
 class Register:
+    # _version says which state of the file is held in memory. It's always set last, so that after
+    # an exception the next call reads the file again.
+
     def __init__(self, path):
         self._path = path
         self._load()
@@ -117,7 +120,7 @@ class Register:
 
         today = datetime.date.today()
         words = ["ISSUED", code, f"{first}-{last}", today.isoformat()]
-        self._append(f"{' '.join(words)} accrual\n".encode())
+        version = self._append(f"{' '.join(words)} accrual\n".encode())
 
         lines = self._entries[code]
         if lines:
@@ -125,8 +128,10 @@ class Register:
         self._line_count += 1
         lines.append(_Line(self._line_count, words))
         self._collections[code] = collection._replace(issued=_merged(collection.issued + [(first, last)]))
+        self._version = version
 
     def _append(self, text):
+        """Returns the file's new version, or None if it has to be read again."""
         with _opening():
             file = os.open(self._path, os.O_RDWR | os.O_APPEND)
         try:
@@ -149,9 +154,8 @@ class Register:
                     os.ftruncate(file, before.st_size)
                 raise RegisterError(f"can't write to the register: {error.strerror}") from error
 
-            # If the file grew by more than this entry, the next call has to read it again.
             after = os.fstat(file)
-            self._version = _version(after) if after.st_size == before.st_size + len(text) else None
+            return _version(after) if after.st_size == before.st_size + len(text) else None
         finally:
             os.close(file)
 
@@ -179,5 +183,6 @@ class Register:
             if code not in titles:
                 raise RegisterError(f"line {line.number} of the register names an unknown collection, {code}")
 
-        self._version, self._line_count = version, len(lines)
         self._titles, self._entries, self._collections = titles, entries, {}
+        self._line_count = len(lines)
+        self._version = version
