@@ -30,6 +30,13 @@ def add_by_hand(line):
         file.write(line)
 
 
+def correct_by_hand(old, new):
+    """Edits the file in place. Its time is moved on, since the clock may not have ticked."""
+    modified = FILE.stat().st_mtime_ns + 2_000_000_000
+    FILE.write_text(FILE.read_text().replace(old, new))
+    os.utime(FILE, ns=(modified, modified))
+
+
 def crashes(action):
     child = multiprocessing.get_context("fork").Process(target=action)
     child.start()
@@ -201,6 +208,12 @@ class EditsDuringAWrite(unittest.TestCase):
         with self.add_line_before("os.fsync", os.fsync):
             book.record("A", 1, 5)
         self.assertEqual(book.collection("A").issued, [(1, 5), (50, 50)])
+
+    def test_a_correction_of_the_same_size_during_the_sync_is_read_next_time(self):
+        book = register("COLLECTION B\nISSUED B 1-40 n.d.\n")
+        with mock.patch("os.fsync", lambda _: correct_by_hand("1-40", "1-90")):
+            book.record("A", 1, 5)
+        self.assertEqual(book.collection("B").issued, [(1, 90)])
 
     def test_a_failed_sync_never_cuts_off_a_line_added_meanwhile(self):
         book = register()
