@@ -284,6 +284,13 @@ class AtEveryStep(unittest.TestCase):
     def test_a_failure(self):
         self.check(mock.Mock(side_effect=MemoryError))
 
+    def test_a_line_added_by_hand(self):
+        self.check(lambda: add_by_hand("WITHDRAWN B 50 2027-01-07\n"))
+
+    def test_a_correction_of_any_size(self):
+        for boxes in ["1-9", "1-90", "1-900"]:
+            self.check(lambda: correct_by_hand("B 1-40", f"B {boxes}"))
+
 
 class Syncing(unittest.TestCase):
     """Labels are written on the register's word, so it mustn't give that for what's only in memory."""
