@@ -154,18 +154,21 @@ class Register:
                     os.ftruncate(file, before.st_size)
                 raise RegisterError(f"can't write to the register: {error.strerror}") from error
 
-            after = os.fstat(file)
-            return _version(after) if after.st_size == before.st_size + len(text) else None
+            # This write has changed the file's time, so only its contents can show another edit.
+            version = _version(os.fstat(file))
+            self._contents += text
+            return version if self._contents == os.pread(file, len(self._contents) + 1, 0) else None
         finally:
             os.close(file)
 
     def _load(self):
         with _opening(), open(self._path, "rb") as file:
             version = _version(os.fstat(file.fileno()))
-            lines = file.read().removeprefix(codecs.BOM_UTF8).splitlines()
+            contents = file.read()
             # A process that crashed may have left an entry that a power cut could still undo.
             os.fsync(file.fileno())
 
+        lines = contents.removeprefix(codecs.BOM_UTF8).splitlines()
         titles, entries = {}, defaultdict(list)
         for number, text in enumerate(lines, 1):
             words = [_decode(word) for word in text.split()]
@@ -184,5 +187,5 @@ class Register:
                 raise RegisterError(f"line {line.number} of the register names an unknown collection, {code}")
 
         self._titles, self._entries, self._collections = titles, entries, {}
-        self._line_count = len(lines)
+        self._contents, self._line_count = bytearray(contents), len(lines)
         self._version = version
