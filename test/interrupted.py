@@ -167,5 +167,13 @@ class ChangedMeanwhile(Case):
         self.assertEqual(run.finish(), (1, ["MS-12 boxes 41-42", "MS-12 box 61"]))
         self.assertEqual(recorded(), ["MS-12 41-42", "MS-12 61-61"])
 
+    def test_a_run_does_not_reuse_its_numbers_after_an_older_copy_is_saved(self):
+        run = HeldRun(self, "MS-12 2", PAUSE, "MS-12 1", "OLD-1 1")
+        run.next_reason()
+        REGISTER.write_text(ORIGINAL)
+        self.assertEqual(run.finish(), (1, ["MS-12 boxes 41-42", "OLD-1 box 7"]))
+        self.assertEqual(recorded(), ["OLD-1 7-7"])
+        self.assertEqual(labelled(), ["MS-12 41", "MS-12 42", "OLD-1 7"])
+
 
 unittest.main()
