@@ -127,6 +127,13 @@ fn work_through(register: Register, entries: [Entry], labels_file: Path) -> u8 {
       and text == "{summary(entry, accrual)}\n"
   }
 
+  // No two boxes of a collection are labelled with one number, whatever the register answers.
+  claim before labels.write(_, accrual) {
+    every labels.write(_, earlier) returned _ {
+      earlier.collection != accrual.collection or earlier.boxes.last < accrual.boxes.first
+    }
+  }
+
   // The others are listed as left, and only those.
   claim before report_left { try_entry.calls.size == entries.size }
   claim if result == Exit.all_done.code { try_entry never returned none }
