@@ -42,5 +42,7 @@
 - An accrual is dated today, in local time. There's a warning if the entry before it is dated later.
 - Runs on one register wait for each other. An edit by hand during a run is read before the next
   entry.
+- If a collection's highest number falls below a box that this run has labelled, as when an older
+  copy is saved over the register, its entries aren't recorded until that's put right.
 - The labels file can't be the queue or the register. It's created even if every entry is refused.
 - A missing register is never started afresh, though a mistyped `--register` leaves an empty folder.

@@ -1,11 +1,11 @@
 // Turns one accession into an accrual that the register has recorded, even if it crashes meanwhile.
 //
 // Each call to the register is isolated, so a crash ends only that call. main's handle then reopens
-// the register from its file. No number is kept from one accession to the next, so there's none
-// that a crash could leave out of date.
+// the register from its file. New numbers always follow the register's latest answer, and never a
+// number kept here, which a crash could leave out of date.
 import io
 import tasks
-import ./numbering { Span, highest }
+import ./numbering { BoxNumber, Span, highest }
 import ./queue { Accession }
 import ./register { Collection, Register, RegisterError, Registers }
 
@@ -16,10 +16,14 @@ pub type Accrual {
   pub readonly boxes: Span,
 }
 
+// The last box that this run has labelled in each collection, by its code.
+pub type LastBoxes = Map<Text, BoxNumber>
+
 // All but the last leave the register as it was.
 pub type Problem =
   | unknown_collection
   | out_of_numbers
+  | lost_box(BoxNumber)  // This run labelled it, but the register's highest number is now lower.
   | register_error(Text)
   | keeps_crashing
   | unconfirmed(Span)  // It crashed while recording these, and can't say whether it has.
@@ -96,7 +100,7 @@ fn record(register: Register, code: Str, boxes: Span) {
   fail Problem.keeps_crashing
 }
 
-pub fn accrue(register: Register, accession: Accession) -> Accrual {
+pub fn accrue(register: Register, accession: Accession, last_boxes: LastBoxes) -> Accrual {
   // The register is only asked to record this many boxes, just after the highest that it reported.
   claim before Registers.record(_, code, boxes) {
     code == accession.collection
@@ -115,7 +119,9 @@ pub fn accrue(register: Register, accession: Accession) -> Accrual {
   }
 
   // A refused entry changes nothing.
-  claim if fails :unknown_collection or fails :out_of_numbers { Registers.record never called }
+  claim if fails :unknown_collection or fails :out_of_numbers or fails :lost_box(_) {
+    Registers.record never called
+  }
 
   // An entry is turned down only for a true reason. A proof can't see a crash, only its note.
   claim if fails :unknown_collection { Registers.look_up(_, accession.collection) returned none }
@@ -124,6 +130,13 @@ pub fn accrue(register: Register, accession: Accession) -> Accrual {
       asked == accession.collection
         and highest(found.numbers.issued) + accession.count > Int.max_value()
     }
+  }
+
+  claim if fails :lost_box(number) {
+    last_boxes.get(accession.collection) == number
+      and any Registers.look_up(_, asked) returned some(found) {
+        asked == accession.collection and highest(found.numbers.issued) < number
+      }
   }
 
   claim if fails :register_error(_) { Registers.look_up failed _ or Registers.record failed _ }
@@ -148,7 +161,13 @@ pub fn accrue(register: Register, accession: Accession) -> Accrual {
     }
   }
 
+  claim if succeeds {
+    result.boxes.first > (last_boxes.get(result.collection) else 0)
+  }
+
   collection = look_up(register, accession.collection)
+  last_box = last_boxes.get(accession.collection) else 0
+  if highest(collection.numbers.issued) < last_box { fail Problem.lost_box(last_box) }
   boxes = collection.numbers.next_boxes(accession.count) else fail Problem.out_of_numbers
   record(register, accession.collection, boxes)
   Accrual { collection: accession.collection, title: collection.title, boxes }

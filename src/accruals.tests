@@ -7,7 +7,7 @@ with Faults = FaultScript {}, Registers = CrashingRegisters {}
 
 fn accrue_with(faults: [Fault], register: Register, code: Str, count: numbering.BoxCount) -> Span {
   Faults.upcoming = copy faults
-  accrue(register, Accession { collection: code, count }).boxes
+  accrue(register, Accession { collection: code, count }, Map()).boxes
 }
 
 fn highest_issued(register: Register, code: Str) -> Int {

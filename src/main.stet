@@ -3,7 +3,7 @@ import cli
 import grants
 import io
 import reopen
-import ./accruals { Accrual }
+import ./accruals { Accrual, LastBoxes }
 import ./labels
 import ./queue { Entry }
 import ./register { Register, Registers }
@@ -46,6 +46,8 @@ fn describe(problem: accruals.Problem, code: Str) -> Text {
   match problem {
     :unknown_collection => "refused: there's no collection {code}"
     :out_of_numbers => "refused: {code} can't number that many boxes"
+    :lost_box(number) =>
+      "not recorded: the register has lost {code} box {number}. Was an older copy saved over it?"
     :register_error(message) => "not recorded: {message}"
     :keeps_crashing => "not recorded: the register keeps failing on {code}"
     :unconfirmed(boxes) =>
@@ -54,15 +56,21 @@ fn describe(problem: accruals.Problem, code: Str) -> Text {
 }
 
 // Returns none if the entry wasn't done, after saying why.
-fn try_entry(register: Register, entry: Entry) -> Accrual? {
+fn try_entry(register: Register, entry: Entry, last_boxes: LastBoxes) -> Accrual? {
   // It's sent to `accrue` once, as it was read, unless it can't be read.
   claim accruals.accrue.calls.size <= 1
-  claim before accruals.accrue(_, accession) { Entry.accession(entry) returned accession }
+  claim before accruals.accrue(_, accession, given) {
+    Entry.accession(entry) returned accession and given == last_boxes
+  }
+
   claim Entry.accession(entry) failed _ or accruals.accrue called
 
   // Whatever was recorded is passed on to get its labels.
   claim every accruals.accrue returned accrual { result == accrual }
-  claim if result is some(accrual) { accruals.accrue returned accrual }
+  claim if result is some(accrual) {
+    accruals.accrue returned accrual
+      and accrual.boxes.first > (last_boxes.get(accrual.collection) else 0)
+  }
 
   // Otherwise the reason is printed, with the entry's line number.
   claim after Entry.accession failed mistake {
@@ -78,7 +86,7 @@ fn try_entry(register: Register, entry: Entry) -> Accrual? {
     return none
   }
 
-  accruals.accrue(register, accession) catch problem {
+  accruals.accrue(register, accession, last_boxes) catch problem {
     io.print_error("line {entry.line_number}: {describe(problem, accession.collection)}")
     return none
   }
@@ -134,6 +142,15 @@ fn work_through(register: Register, entries: [Entry], labels_file: Path) -> u8 {
     }
   }
 
+  // The register is only held to boxes that this run has labelled.
+  claim before try_entry(_, _, last_boxes) {
+    every code, number in last_boxes {
+      any labels.write(_, accrual) returned _ {
+        accrual.collection == code and accrual.boxes.last == number
+      }
+    }
+  }
+
   // The others are listed as left, and only those.
   claim before report_left { try_entry.calls.size == entries.size }
   claim if result == Exit.all_done.code { try_entry never returned none }
@@ -153,9 +170,13 @@ fn work_through(register: Register, entries: [Entry], labels_file: Path) -> u8 {
     }
   }
 
-  var lines_left = List<Int>()
+  var lines_left = List<Int>(), last_boxes: LastBoxes = Map()
   for entry in entries {
-    accrual = try_entry(register, entry) else {
+    invariant every labels.write(_, earlier) returned _ {
+      earlier.boxes.last <= (last_boxes.get(earlier.collection) else 0)
+    }
+
+    accrual = try_entry(register, entry, last_boxes) else {
       lines_left.push(entry.line_number)
       continue
     }
@@ -165,6 +186,7 @@ fn work_through(register: Register, entries: [Entry], labels_file: Path) -> u8 {
       return report(:stopped, "stopped after recording {done}, whose labels are incomplete: {e}")
     }
 
+    last_boxes[accrual.collection] = accrual.boxes.last
     io.write_stdout("{done}\n") catch e {
       return report(:stopped, "stopped after {done}, as the report couldn't be written: {e}")
     }

@@ -5,7 +5,8 @@ import server/scenarios {
 }
 import sim
 import ./faults { CrashingRegisters, Fault, FaultScript, Faults }
-import ./register { RegisterError, Registers }
+import ./numbering { Numbers, span }
+import ./register { Collection, RegisterError, Registers }
 
 with Faults = FaultScript {}, Registers = CrashingRegisters {}
 
@@ -146,6 +147,27 @@ test "an entry that the register turns down is given the register's reason" with
     }
 
     expect read_file("labels") == "MS-12\tBox 41\tPapers of Mayor Ada Brandt\n"
+  })
+}
+
+test "an entry isn't recorded if the register has lost a box from this run" with scenarios {
+  with_tool(() => {
+    for last in [40, each(0, 40, 41)] {
+      numbers = Numbers { issued: [span(0, last)], withdrawn: [] }
+      Registers.look_up.answer_next(Collection { title: "Mayor", numbers })
+    }
+
+    expect run_queue("MS-12 2\nMS-12 1\nMS-12 1") == CommandResult {
+      exit_code: 1,
+      stdout: "line 1: MS-12 boxes 41-42\nline 3: MS-12 box 43\n",
+      stderr: """
+        line 2: not recorded: the register has lost MS-12 box 42. Was an older copy saved over it?
+        accrue: every line is done except 2. Don't queue the others again.
+
+        """,
+    }
+
+    expect Registers.record.calls.size == 2
   })
 }
 
