@@ -54,6 +54,19 @@ fn look_up(register: Register, code: Str) -> Collection {
   fail Problem.keeps_crashing
 }
 
+// Returns false if the register crashed.
+fn try_to_record(register: Register, code: Str, boxes: Span) -> Bool {
+  claim Registers.record.calls.size <= 1
+
+  tasks.isolated(() => register.record(code, boxes)) catch failure {
+    if failure is RegisterError(e) { fail Problem.register_error(e.message) }
+    note_crash(code)
+    return false
+  }
+
+  true
+}
+
 // A crash may come before or after the entry is written, and only the register can say which.
 fn was_recorded(register: Register, code: Str, boxes: Span) -> Bool {
   claim if succeeds {
@@ -82,19 +95,20 @@ fn record(register: Register, code: Str, boxes: Span) {
     Registers.record never called or last was_recorded(_, code, boxes) returned false
   }
 
+  // Each write that crashes is then asked about. An answer from before the write won't do.
+  claim never uses Registers.record except [try_to_record]
+  claim after try_to_record returned false { was_recorded(_, code, boxes) called }
+  claim before try_to_record {
+    after try_to_record returned _ { was_recorded(_, code, boxes) returned false }
+  }
+
   // It returns only if the register has said that it has the boxes.
   claim if succeeds {
     Registers.record(_, code, boxes) returned _ or last was_recorded(_, code, boxes) returned true
   }
 
   for _ in 0..max_tries {
-    tasks.isolated(() => register.record(code, boxes)) catch failure {
-      if failure is RegisterError(e) { fail Problem.register_error(e.message) }
-      note_crash(code)
-      if not was_recorded(register, code, boxes) { continue }
-    }
-
-    return
+    if try_to_record(register, code, boxes) or was_recorded(register, code, boxes) { return }
   }
 
   fail Problem.keeps_crashing
@@ -153,6 +167,7 @@ pub fn accrue(register: Register, accession: Accession, last_boxes: LastBoxes) -
   claim if fails :keeps_crashing { Registers.record.calls.size <= was_recorded.calls.size }
   claim if fails :register_error(_) { Registers.record.calls.size <= was_recorded.calls.size + 1 }
   claim if fails :register_error(_) { record never called or Registers.record failed _ }
+  claim never uses Registers.record except [record]
 
   // The boxes that get labels are the ones that were recorded.
   claim if succeeds {
