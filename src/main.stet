@@ -212,7 +212,8 @@ fn run(options: Options) -> u8 {
 
   claim before labels.prepare { labels_would_spoil_an_input(options) returned false }
   claim if succeeds {
-    labels_would_spoil_an_input(options) returned true or work_through called
+    work_through returned result
+      or (labels_would_spoil_an_input(options) returned true and result == Exit.not_started.code)
   }
 
   claim if fails { work_through never called }
@@ -236,6 +237,11 @@ fn main() -> u8 {
   // "It couldn't start" means that the register is unchanged.
   claim if result == Exit.not_started.code { work_through never called }
   claim every work_through returned code { result == code }
+
+  // Once the command line is read, any other code comes from working through the queue.
+  claim after cli.read<Options> returned options {
+    result == Exit.not_started.code or run(options) returned result
+  }
 
   options = cli.read<Options>("accrue") catch e { return cli.report(e) }
   run(options) catch failure {
