@@ -1,11 +1,20 @@
 # Notes
 
 ## Open questions
+- **Should the command keep its own record of what it has issued?** If a cataloguer saves an older
+  copy over the register, the next run reuses the lost numbers without a word. A second file could
+  catch that, but then a mistaken accrual would have to be removed from both. For now the register
+  is the only record. Only a lock that cataloguers also took would rule out every clash with them.
+- **Should there be a way to write an accrual's labels again?** After a full disk, a kill or an
+  accrual that wasn't confirmed, boxes can be in the register without labels. Queueing them again
+  gives new numbers, so for now those labels have to be made by hand.
+- **Should one entry for an undeclared collection stop the whole queue?** It does, since a mistyped
+  code could hide any collection's highest number. Warning and carrying on would risk a reuse.
 - **Should running the same queue twice be refused?** An entry names only a collection and a count,
   so a repeat looks just like a second delivery. For now it's taken as one, and gets new numbers.
   An accession number on each entry would settle it.
 - **Should there be a largest accrual?** The spec gives none, so a mistyped count of 4000 for 40
-  uses up 4000 numbers for good.
+  uses up 4000 numbers for good, and one in the billions writes labels until the disk is full.
 - **What if an old entry's box numbers can't be read at all?** The collection's highest number is
   then unknown, and a guess could issue one twice. So that collection's accruals aren't recorded
   until a cataloguer mends the entry, and the rest of the queue is finished.
@@ -22,6 +31,7 @@
 
 ## Other rules
 - A collection's code is one word, and its case matters. Its first box is number 1.
+- A code that starts with `#` can't be queued, since its line is skipped as a comment.
 - A number that the register lists only as withdrawn counts as issued.
 - A line of the queue that can't be understood, or whose numbers would pass 2^63 - 1, is refused
   like one for zero boxes.
@@ -36,12 +46,11 @@
   end of the date, that's an entry that can't be read, which a cataloguer has to mend.
 - If the register can't be reopened after a crash, entries aren't recorded until it can be. It's
   tried again for each one.
-- A register with an entry for an undeclared collection isn't used at all, since a mistyped code
-  could hide any collection's highest number.
+- A register with an entry for an undeclared collection isn't used at all.
 - A second `COLLECTION` line for a code changes its title. A word that isn't UTF-8 is read as Latin-1.
 - An accrual is dated today, in local time. There's a warning if the entry before it is dated later.
 - Runs on one register wait for each other. An edit by hand during a run is read before the next
-  entry.
+  entry, unless it leaves the file's size and time as they were.
 - If a collection's highest number falls below a box that this run has labelled, as when an older
   copy is saved over the register, its entries aren't recorded until that's put right.
 - The labels file can't be the queue or the register. It's created even if every entry is refused.
