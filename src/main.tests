@@ -51,6 +51,14 @@ test "a refused entry is reported by its line, and changes nothing" with scenari
   })
 }
 
+test "a mistyped count uses up no numbers" with scenarios {
+  with_tool(() => {
+    result = run_queue("MS-12 4000\nMS-12 40\n")
+    expect result.stdout == "line 2: MS-12 boxes 41-80\n"
+    expect result.exit_code == 1
+  })
+}
+
 test "it doesn't start without a queue and a register" with scenarios {
   with_tool(() => {
     expect run_command(arguments)
