@@ -17,6 +17,8 @@ claim never uses try_entry except [work_through]
 claim never uses labels.write except [work_through]
 claim before work_through { work_through never called }
 
+const default_max_boxes = 1000
+
 // Numbers the boxes of each accession in the queue, records them and writes their labels.
 data Options {
   queue: cli.File,     // has a line such as "MS-12 40" for each accession
@@ -208,6 +210,12 @@ fn run(options: Options) -> u8 {
       and any io.read(path) returned contents {
         path == options.queue.path() and entries == queue.entries(contents)
       }
+  }
+
+  // No accrual that's over the limit is recorded or labelled.
+  claim before Registers.record(_, _, boxes) { boxes.last - boxes.first < default_max_boxes }
+  claim before labels.write(_, accrual) {
+    accrual.boxes.last - accrual.boxes.first < default_max_boxes
   }
 
   claim before labels.prepare { labels_would_spoil_an_input(options) returned false }
