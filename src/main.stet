@@ -1,10 +1,11 @@
-// accrue QUEUE --register FOLDER --labels FILE
+// accrue QUEUE --register FOLDER --labels FILE [--max-boxes N]
 import cli
 import grants
 import io
 import reopen
 import ./accruals { Accrual, LastBoxes }
 import ./labels
+import ./numbering { BoxCount }
 import ./queue { Entry }
 import ./register { Register, Registers }
 
@@ -17,17 +18,19 @@ claim never uses try_entry except [work_through]
 claim never uses labels.write except [work_through]
 claim before work_through { work_through never called }
 
-const default_max_boxes = 1000
-
 // Numbers the boxes of each accession in the queue, records them and writes their labels.
 data Options {
-  queue: cli.File,     // has a line such as "MS-12 40" for each accession
-  register: cli.File,  // the folder that has register.txt
-  labels: cli.File,    // gets a line added for each new box
+  queue: cli.File,             // has a line such as "MS-12 40" for each accession
+  register: cli.File,          // the folder that has register.txt
+  labels: cli.File,            // gets a line added for each new box
+  max_boxes: BoxCount = 1000,  // refuse a line that asks for more boxes than this
 }
 
 Options is cli.Cli {
-  queue as "QUEUE", register as "--register FOLDER", labels as "--labels FILE"
+  queue as "QUEUE",
+  register as "--register FOLDER",
+  labels as "--labels FILE",
+  max_boxes as "--max-boxes N"
 }
 
 table Exit    | code: u8 {
@@ -58,14 +61,19 @@ fn describe(problem: accruals.Problem, code: Str) -> Text {
 }
 
 // Returns none if the entry wasn't done, after saying why.
-fn try_entry(register: Register, entry: Entry, last_boxes: LastBoxes) -> Accrual? {
-  // It's sent to `accrue` once, as it was read, unless it can't be read.
+fn try_entry(
+  register: Register,
+  entry: Entry,
+  last_boxes: LastBoxes,
+  max_boxes: BoxCount,
+) -> Accrual? {
+  // It's sent to `accrue` once, as it was read, unless it can't be read or is over the limit.
   claim accruals.accrue.calls.size <= 1
   claim before accruals.accrue(_, accession, given) {
-    Entry.accession(entry) returned accession and given == last_boxes
+    Entry.accession(entry, max_boxes) returned accession and given == last_boxes
   }
 
-  claim Entry.accession(entry) failed _ or accruals.accrue called
+  claim Entry.accession(entry, max_boxes) failed _ or accruals.accrue called
 
   // Whatever was recorded is passed on to get its labels.
   claim every accruals.accrue returned accrual { result == accrual }
@@ -76,15 +84,15 @@ fn try_entry(register: Register, entry: Entry, last_boxes: LastBoxes) -> Accrual
 
   // Otherwise the reason is printed, with the entry's line number.
   claim after Entry.accession failed mistake {
-    io.print_error("line {entry.line_number}: refused: {mistake.message}") called
+    io.print_error("line {entry.line_number}: refused: {mistake.message()}") called
   }
 
   claim after accruals.accrue(_, accession) failed problem {
     io.print_error("line {entry.line_number}: {describe(problem, accession.collection)}") called
   }
 
-  accession = entry.accession() catch mistake {
-    io.print_error("line {entry.line_number}: refused: {mistake.message}")
+  accession = entry.accession(max_boxes) catch mistake {
+    io.print_error("line {entry.line_number}: refused: {mistake.message()}")
     return none
   }
 
@@ -106,16 +114,28 @@ fn report_left(line_numbers: [Int]) -> u8 {
   report(:some_left, "every line is done except {lines}. Don't queue the others again.")
 }
 
-fn work_through(register: Register, entries: [Entry], labels_file: Path) -> u8 {
+fn work_through(
+  register: Register,
+  entries: [Entry],
+  labels_file: Path,
+  max_boxes: BoxCount,
+) -> u8 {
   claim never uses files except [Registers, labels.write]
 
   // Each entry is tried once, in order. Only labels or a report that can't be written stop that.
-  claim before try_entry(_, entry) { entries.get(try_entry.calls.size) == entry }
+  claim before try_entry(_, entry, _, limit) {
+    entries.get(try_entry.calls.size) == entry and limit == max_boxes
+  }
+
   claim result == Exit.stopped.code or try_entry.calls.size == entries.size
   claim (result == Exit.stopped.code) == (labels.write failed _ or io.write_stdout failed _)
   claim before try_entry {
     labels.write never failed _ and io.write_stdout never failed _
   }
+
+  // No accrual that's over the limit is recorded or labelled.
+  claim before Registers.record(_, _, boxes) { boxes.last - boxes.first < max_boxes }
+  claim before labels.write(_, accrual) { accrual.boxes.last - accrual.boxes.first < max_boxes }
 
   // An entry that was recorded gets its labels once, and then is reported as done.
   claim after try_entry returned some(accrual) { labels.write(labels_file, accrual) called }
@@ -178,7 +198,7 @@ fn work_through(register: Register, entries: [Entry], labels_file: Path) -> u8 {
       earlier.boxes.last <= (last_boxes.get(earlier.collection) else 0)
     }
 
-    accrual = try_entry(register, entry, last_boxes) else {
+    accrual = try_entry(register, entry, last_boxes, max_boxes) else {
       lines_left.push(entry.line_number)
       continue
     }
@@ -204,8 +224,9 @@ fn labels_would_spoil_an_input(options: Options) -> Bool {
 
 fn run(options: Options) -> u8 {
   // It works through the whole of the queue that was named, once it's this run's turn.
-  claim before work_through(_, entries, labels_file) {
+  claim before work_through(_, entries, labels_file, max_boxes) {
     labels_file == options.labels.path()
+      and max_boxes == options.max_boxes
       and io.lock returned _
       and any io.read(path) returned contents {
         path == options.queue.path() and entries == queue.entries(contents)
@@ -213,9 +234,9 @@ fn run(options: Options) -> u8 {
   }
 
   // No accrual that's over the limit is recorded or labelled.
-  claim before Registers.record(_, _, boxes) { boxes.last - boxes.first < default_max_boxes }
+  claim before Registers.record(_, _, boxes) { boxes.last - boxes.first < options.max_boxes }
   claim before labels.write(_, accrual) {
-    accrual.boxes.last - accrual.boxes.first < default_max_boxes
+    accrual.boxes.last - accrual.boxes.first < options.max_boxes
   }
 
   claim before labels.prepare { labels_would_spoil_an_input(options) returned false }
@@ -238,7 +259,7 @@ fn run(options: Options) -> u8 {
   folder = grants.writable(options.register.path())
   opened = reopen.after_crash(() => Register.open(folder, register.file_name))
   labels.prepare(options.labels.path())
-  work_through(opened, queue.entries(contents), options.labels.path())
+  work_through(opened, queue.entries(contents), options.labels.path(), options.max_boxes)
 }
 
 fn main() -> u8 {

@@ -16,9 +16,9 @@ fn with_tool(scene: fn()) {
   scenarios.run(main, autostart: false, files: [("testdata/archive/register.txt", "")], scene)
 }
 
-fn run_queue(text: Str) -> CommandResult {
+fn run_queue(text: Str, more_arguments: Str = "") -> CommandResult {
   write_file("queue", text)
-  run_command(arguments)
+  run_command("{arguments} {more_arguments}".trim())
 }
 
 test "each accrual follows the highest number that its collection has issued" with scenarios {
@@ -34,7 +34,8 @@ test "each accrual follows the highest number that its collection has issued" wi
 
 test "a refused entry is reported by its line, and changes nothing" with scenarios {
   with_tool(() => {
-    expect run_queue("MS-99 4\n\nMS-12 0\nMS-12 9223372036854775807\nMS-12 1\n") == CommandResult {
+    text = "MS-99 4\n\nMS-12 0\nMS-12 9223372036854775807\nMS-12 1\n"
+    expect run_queue(text, "--max-boxes 9223372036854775807") == CommandResult {
       exit_code: 1,
       stdout: "line 5: MS-12 box 41\n",
       stderr: """
@@ -56,6 +57,51 @@ test "a mistyped count uses up no numbers" with scenarios {
     result = run_queue("MS-12 4000\nMS-12 40\n")
     expect result.stdout == "line 2: MS-12 boxes 41-80\n"
     expect result.exit_code == 1
+  })
+}
+
+test "each line may ask for 1,000 boxes, and no more" with scenarios {
+  with_tool(() => {
+    slip = each("4000000000000", "9223372036854775808")
+    expect run_queue("MS-12 1001\nMS-12 1000\nSOC-3 {slip}\nSOC-3 1\nMS-12 1\n") == CommandResult {
+      exit_code: 1,
+      stdout: "line 2: MS-12 boxes 41-1040\nline 4: SOC-3 box 8\nline 5: MS-12 box 1041\n",
+      stderr: """
+        line 1: refused: the box count is over the limit of 1000, which --max-boxes can change
+        line 3: refused: the box count is over the limit of 1000, which --max-boxes can change
+        accrue: every line is done except 1, 3. Don't queue the others again.
+
+        """,
+    }
+
+    expect Registers.record.calls.size == 3
+    expect read_file("labels")?.lines().size == 1002
+  })
+}
+
+test "--max-boxes sets a higher or a lower limit, for that run" with scenarios {
+  with_tool(() => {
+    limit = each(2, 2500)
+    expect run_queue("MS-12 {limit + 1}\nMS-12 {limit}\n", "--max-boxes {limit}") == CommandResult {
+      exit_code: 1,
+      stdout: "line 2: MS-12 boxes 41-{40 + limit}\n",
+      stderr: """
+        line 1: refused: the box count is over the limit of {limit}, which --max-boxes can change
+        accrue: every line is done except 1. Don't queue the others again.
+
+        """,
+    }
+
+    expect run_queue("NEW-1 1001\nNEW-1 1000").stdout == "line 2: NEW-1 boxes 1-1000\n"
+  })
+}
+
+test "it doesn't start unless --max-boxes is a whole number from 1 to 2^63 - 1" with scenarios {
+  with_tool(() => {
+    limit = each("0", "-1", "9223372036854775808", "2.5", "1e3", "1,000", "many", "")
+    result = run_queue("MS-12 1", "--max-boxes {limit}")
+    expect result.exit_code == 2 and result.stderr.contains("--max-boxes")
+    expect Registers.record never called
   })
 }
 

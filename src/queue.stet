@@ -3,13 +3,23 @@ import ./numbering { BoxCount }
 
 pub data Accession { collection: Text, count: BoxCount }
 
-pub table Mistake | message: Str {
-  not_utf8        | "the line isn't UTF-8"
-  lone_return     | "lines have to end in LF or CR LF, and not in CR alone"
-  wrong_shape     | "expected a collection and a box count, as in MS-12 40"
-  not_a_count     | "the box count has to be written in digits alone"
-  zero_boxes      | "an accrual needs at least one box"
-  too_large       | "the box count is too large"
+pub type Mistake =
+  | not_utf8
+  | lone_return
+  | wrong_shape
+  | not_a_count
+  | zero_boxes
+  | over_limit(BoxCount)
+
+pub fn Mistake.message(self) -> Text {
+  match self {
+    :not_utf8 => "the line isn't UTF-8"
+    :lone_return => "lines have to end in LF or CR LF, and not in CR alone"
+    :wrong_shape => "expected a collection and a box count, as in MS-12 40"
+    :not_a_count => "the box count has to be written in digits alone"
+    :zero_boxes => "an accrual needs at least one box"
+    :over_limit(limit) => "the box count is over the limit of {limit}, which --max-boxes can change"
+  }
 }
 
 // Lines count from 1, and include the blank ones and the comments.
@@ -54,17 +64,17 @@ pub fn entries(contents: [u8]) -> List<Entry> {
   found
 }
 
-spec fn asks_for_boxes(text: [u8]) -> Bool {
+spec fn asks_for_boxes(text: [u8], max_boxes: Int) -> Bool {
   text.utf8() is some(line)
     and not line.has('\r')
     and line.words().list() is [_, digits]
     and digits.parse_digits(10) is some(count)
-    and count >= 1
+    and 1 <= count <= max_boxes
 }
 
-pub fn Entry.accession(self) -> Accession {
-  // It's accepted just if it has a code and a count above zero, and is then read as written.
-  claim succeeds == asks_for_boxes(@text)
+pub fn Entry.accession(self, max_boxes: BoxCount) -> Accession {
+  // It's accepted just if it has a code and a count from 1 to the limit, and is read as written.
+  claim succeeds == asks_for_boxes(@text, max_boxes)
   claim if succeeds {
     @text.utf8() is some(line)
       and line.words().list() is [code, digits]
@@ -76,7 +86,8 @@ pub fn Entry.accession(self) -> Accession {
   if line.has('\r') { fail Mistake.lone_return }
   [collection, digits] = line.words().list() else fail Mistake.wrong_shape
   if not digits.bytes.all(byte => byte.is_digit()) { fail Mistake.not_a_count }
-  number = digits.parse_digits(10) else fail Mistake.too_large
+  number = digits.parse_digits(10) else fail Mistake.over_limit(max_boxes)
+  if number > max_boxes { fail Mistake.over_limit(max_boxes) }
   count = BoxCount.of(number) else fail Mistake.zero_boxes
   Accession { collection, count }
 }

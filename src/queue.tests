@@ -1,16 +1,20 @@
-fn read(text: [u8]) -> Accession { Entry { line_number: 1, text }.accession() }
+const no_limit = Int.max_value()
+
+fn read(text: [u8], max_boxes: BoxCount = no_limit) -> Accession {
+  Entry { line_number: 1, text }.accession(max_boxes)
+}
 
 test "blank lines and comments are skipped, but counted" {
   found = entries("\u{feff}# Tuesday\r\nMS-12 40\r\n\r\n  # later\n\tSOC-3   2")
   expect found.map(entry => entry.line_number) == [2, 5]
-  expect found[0].accession() == Accession { collection: "MS-12", count: 40 }
-  expect found[1].accession() == Accession { collection: "SOC-3", count: 2 }
+  expect found[0].accession(no_limit) == Accession { collection: "MS-12", count: 40 }
+  expect found[1].accession(no_limit) == Accession { collection: "SOC-3", count: 2 }
 }
 
 test "a queue whose lines end in CR alone is refused, even if it starts with a comment" {
   found = entries(each("# Tuesday\rMS-12 40\rSOC-3 1\r", "MS-12 40\rSOC-3 1\r"))
   expect found.size == 1
-  expect found[0].accession() fails :lone_return
+  expect found[0].accession(no_limit) fails :lone_return
 }
 
 test "an empty queue has no entries" { expect entries("").is_empty() }
@@ -20,7 +24,7 @@ test "zero boxes are refused" { expect read(each("MS-12 0", "MS-12 000")) fails 
 test "a line that can't be understood is refused" {
   expect read(each("MS-12", "MS 12 40", "MS-12 4 0")) fails :wrong_shape
   expect read(each("MS-12 -3", "MS-12 1.5", "MS-12 forty", "MS-12 1,000")) fails :not_a_count
-  expect read("MS-12 9223372036854775808") fails :too_large
+  expect read("MS-12 9223372036854775808") fails :over_limit(_)
   expect read(concat(["MS-", [0xe9], " 1"])) fails :not_utf8
 }
 
@@ -28,13 +32,18 @@ test "any count is read as it was written" (count: BoxCount) {
   expect read("MS-12 {count}").count == count
 }
 
+test "a count is accepted up to the limit" (limit: BoxCount) {
+  expect read("MS-12 {limit}", limit).count == limit
+  expect read("MS-12 {i128(limit) + 1}", limit) fails :over_limit(_)
+}
+
 test "a damaged entry doesn't disturb the next one" (damage: List<u8>) {
   found = entries(concat(["MS-", damage, " 4\nSOC-3 2"]))
   for entry in found {
-    _ = entry.accession() catch _ {}
+    _ = entry.accession(no_limit) catch _ {}
   }
 
   last = found[found.size - 1]
   expect last.line_number == 2 + damage.count(byte => byte == '\n')
-  expect last.accession() == Accession { collection: "SOC-3", count: 2 }
+  expect last.accession(no_limit) == Accession { collection: "SOC-3", count: 2 }
 }

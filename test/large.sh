@@ -15,7 +15,7 @@ awk 'BEGIN {
 { seq 1000; seq 1000; } | sed 's/.*/C-& 5/' > queue
 echo 'C-1 1000000' >> queue
 
-"$PROGRAM" queue --register archive --labels labels > out
+"$PROGRAM" queue --register archive --labels labels --max-boxes 1000000 > out
 test "$(tail -n 1 out)" = 'line 2001: C-1 boxes 1011-1001010'
 test "$(wc -l < labels)" = 1010000
 seq 1001 1001010 > expected
