@@ -109,7 +109,7 @@ class Register:
             self._collections[code] = Collection(self._titles[code], issued, withdrawn)
         return self._collections.get(code)
 
-    def record(self, code, first, last):
+    def record(self, code, first, last, today=None):
         """Issues the boxes from first to last. They're on the disk when this returns."""
         collection = self.collection(code)
         if collection is None:
@@ -118,7 +118,7 @@ class Register:
         if not highest + 1 == first <= last:
             raise RegisterError(f"the next box of {code} is {highest + 1}, so {first}-{last} can't be issued")
 
-        today = datetime.date.today()
+        today = today or datetime.date.today()
         words = ["ISSUED", code, f"{first}-{last}", today.isoformat()]
         version = self._append(f"{' '.join(words)} accrual\n".encode())
 

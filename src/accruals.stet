@@ -5,6 +5,7 @@
 // number kept here, which a crash could leave out of date.
 import io
 import tasks
+import time { Date }
 import ./numbering { BoxNumber, Span, highest }
 import ./queue { Accession }
 import ./register { Collection, Register, RegisterError, Registers }
@@ -14,6 +15,7 @@ pub type Accrual {
   pub readonly collection: Text,
   pub readonly title: Text,
   pub readonly boxes: Span,
+  pub readonly date: Date,  // as it is on the register's line
 }
 
 // The last box that this run has labelled in each collection, by its code.
@@ -55,10 +57,10 @@ fn look_up(register: Register, code: Str) -> Collection {
 }
 
 // Returns false if the register crashed.
-fn try_to_record(register: Register, code: Str, boxes: Span) -> Bool {
+fn try_to_record(register: Register, code: Str, boxes: Span, date: Date) -> Bool {
   claim Registers.record.calls.size <= 1
 
-  tasks.isolated(() => register.record(code, boxes)) catch failure {
+  tasks.isolated(() => register.record(code, boxes, date)) catch failure {
     if failure is RegisterError(e) { fail Problem.register_error(e.message) }
     note_crash(code)
     return false
@@ -89,9 +91,11 @@ fn was_recorded(register: Register, code: Str, boxes: Span) -> Bool {
   latest == boxes.last
 }
 
-fn record(register: Register, code: Str, boxes: Span) {
+fn record(register: Register, code: Str, boxes: Span, date: Date) {
+  claim before Registers.record(_, _, _, sent) { sent == date }
+
   // It tries again only if the register has said that the last try left nothing behind.
-  claim before Registers.record(_, _, _) {
+  claim before Registers.record {
     Registers.record never called or last was_recorded(_, code, boxes) returned false
   }
 
@@ -104,11 +108,12 @@ fn record(register: Register, code: Str, boxes: Span) {
 
   // It returns only if the register has said that it has the boxes.
   claim if succeeds {
-    Registers.record(_, code, boxes) returned _ or last was_recorded(_, code, boxes) returned true
+    Registers.record(_, code, boxes, date) returned _
+      or last was_recorded(_, code, boxes) returned true
   }
 
   for _ in 0..max_tries {
-    if try_to_record(register, code, boxes) or was_recorded(register, code, boxes) { return }
+    if try_to_record(register, code, boxes, date) or was_recorded(register, code, boxes) { return }
   }
 
   fail Problem.keeps_crashing
@@ -171,8 +176,8 @@ pub fn accrue(register: Register, accession: Accession, last_boxes: LastBoxes) -
 
   // The boxes that get labels are the ones that were recorded.
   claim if succeeds {
-    result.collection == accession.collection and any record(_, code, boxes) returned _ {
-      code == result.collection and boxes == result.boxes
+    result.collection == accession.collection and any record(_, code, boxes, date) returned _ {
+      code == result.collection and boxes == result.boxes and date == result.date
     }
   }
 
@@ -184,6 +189,7 @@ pub fn accrue(register: Register, accession: Accession, last_boxes: LastBoxes) -
   last_box = last_boxes.get(accession.collection) else 0
   if highest(collection.numbers.issued) < last_box { fail Problem.lost_box(last_box) }
   boxes = collection.numbers.next_boxes(accession.count) else fail Problem.out_of_numbers
-  record(register, accession.collection, boxes)
-  Accrual { collection: accession.collection, title: collection.title, boxes }
+  date = collection.as_of
+  record(register, accession.collection, boxes, date)
+  Accrual { collection: accession.collection, title: collection.title, boxes, date }
 }

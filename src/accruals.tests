@@ -1,7 +1,7 @@
 import sim
 import ./faults { CrashingRegisters, Fault, FaultScript, Faults }
 import ./numbering { span }
-import ./register { Registers, sample_register }
+import ./register { Registers, sample_date, sample_register }
 
 with Faults = FaultScript {}, Registers = CrashingRegisters {}
 
@@ -23,6 +23,17 @@ test "one crash, wherever it comes, makes no difference" {
   faults: List<Fault> = if each(false, true) { [crash] } else { [:works, crash] }
   expect accrue_with(faults, register, "MS-12", 40) == span(41, 80)
   expect accrue_with([], register, "MS-12", 1) == span(81, 81)
+}
+
+test "an accrual keeps the date that it was recorded with, though midnight passes in a crash" {
+  sim.allow_panics(1)
+  register = sample_register()
+  numbers = numbering.Numbers { issued: [span(1, 40)], withdrawn: [] }
+  Registers.look_up.answer_next(Collection { title: "Mayor", numbers, as_of: sample_date })
+  Faults.upcoming = [:works, each(Fault.crashes_before, :crashes_after)]
+  expect accrue(register, Accession { collection: "MS-12", count: 1 }, Map()).date == sample_date
+  expect Registers.record called
+  expect Registers.record.calls.all(call => call.args.date == sample_date)
 }
 
 test "an entry is given up if the register keeps crashing, and its numbers stay free" {
@@ -52,7 +63,7 @@ test "numbers that were recorded but not confirmed aren't issued again" {
 
 test "somebody else's numbers aren't taken for this accrual's" {
   register = sample_register()
-  register.record("MS-12", span(41, 50))
+  register.record("MS-12", span(41, 50), sample_date)
   expect was_recorded(register, "MS-12", span(41, each(45, 60))) fails :unconfirmed(_)
 }
 

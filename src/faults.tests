@@ -1,5 +1,6 @@
 // A real crash of Python would end a test, so these helpers wrap the real register in one that
 // panics on cue, which is all that a caller sees of a crash. The scripts in test/ have real ones.
+import time { Date }
 import ./numbering { Span }
 import ./register { Collection, Register, RegisterError, Registers }
 
@@ -35,7 +36,7 @@ pub CrashingRegisters is Registers {
     with_next_fault(() => register.look_up(code))
   }
 
-  fn record(self, register: Register, code: Str, boxes: Span) fails RegisterError {
-    with_next_fault(() => register.record(code, boxes))
+  fn record(self, register: Register, code: Str, boxes: Span, date: Date) fails RegisterError {
+    with_next_fault(() => register.record(code, boxes, date))
   }
 }

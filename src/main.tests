@@ -6,7 +6,7 @@ import server/scenarios {
 import sim
 import ./faults { CrashingRegisters, Fault, FaultScript, Faults }
 import ./numbering { Numbers, span }
-import ./register { Collection, RegisterError, Registers }
+import ./register { Collection, RegisterError, Registers, sample_date }
 
 with Faults = FaultScript {}, Registers = CrashingRegisters {}
 
@@ -208,7 +208,7 @@ test "an entry isn't recorded if the register has lost a box from this run" with
   with_tool(() => {
     for last in [40, each(0, 40, 41)] {
       numbers = Numbers { issued: [span(0, last)], withdrawn: [] }
-      Registers.look_up.answer_next(Collection { title: "Mayor", numbers })
+      Registers.look_up.answer_next(Collection { title: "Mayor", numbers, as_of: sample_date })
     }
 
     expect run_queue("MS-12 2\nMS-12 1\nMS-12 1") == CommandResult {

@@ -2,6 +2,7 @@
 from __future__ import annotations
 
 import contextlib
+import datetime
 import os
 
 import accession_register
@@ -36,8 +37,8 @@ class Register:
             found = self._register.collection(code)
         if found is None:
             return None
-        return Collection(found.title, Numbers(spans(found.issued), spans(found.withdrawn)))
+        return Collection(found.title, Numbers(spans(found.issued), spans(found.withdrawn)), datetime.date.today())
 
-    def record(self, code: str, boxes: Span) -> None:
+    def record(self, code: str, boxes: Span, date: datetime.date) -> None:
         with reporting_errors():
-            self._register.record(code, boxes.first, boxes.last)
+            self._register.record(code, boxes.first, boxes.last, date)

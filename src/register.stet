@@ -1,12 +1,14 @@
 // The cataloguers' accession register. register.py answers the port, by calling the older module
 // in legacy/. Any call may crash that module, which is a panic here.
 import grants
+import time { Date }
 import ./numbering { Numbers, Span }
 
 // The register's name inside its folder.
 pub const file_name = "register.txt"
 
-pub data Collection { title: Text, numbers: Numbers }
+// `as_of` is the day of the answer, in the register's local time.
+pub data Collection { title: Text, numbers: Numbers, as_of: Date }
 
 // The register didn't do what it was asked, and its file is as it was.
 pub data RegisterError { message: Text }
@@ -21,5 +23,5 @@ pub port Registers {
     guarded claim if succeeds and result is some(found) { found.numbers.is_consistent() }
 
   // Fails unless the boxes come just after the collection's highest number.
-  Register.record(self, code: Str, boxes: Span) keeps fails RegisterError
+  Register.record(self, code: Str, boxes: Span, date: Date) keeps fails RegisterError
 }

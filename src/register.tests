@@ -3,25 +3,25 @@ import sim
 import tasks
 import ./numbering { span }
 
+pub const sample_date = Date { year: 2026, month: 12, day: 31 }
+
 pub fn sample_register() -> Register {
   Register.open(grants.writable("testdata/archive"), file_name)
 }
 
 test "the register reports issued and withdrawn numbers" {
   register = sample_register()
-  expect register.look_up("MS-12") == Collection {
-    title: "Papers of Mayor Ada Brandt",
-    numbers: Numbers { issued: [span(1, 40)], withdrawn: [span(39, 40)] },
-  }
-
+  found = register.look_up("MS-12") else panic("the sample has this collection")
+  expect found.title == "Papers of Mayor Ada Brandt"
+  expect found.numbers == Numbers { issued: [span(1, 40)], withdrawn: [span(39, 40)] }
   expect register.look_up("MS-99") is none
 }
 
 test "numbers are recorded only once" {
   register = sample_register()
-  register.record("SOC-3", span(8, 9))
+  register.record("SOC-3", span(8, 9), sample_date)
   expect register.look_up("SOC-3")?.numbers.issued == [span(1, 4), span(7, 9)]
-  expect register.record("SOC-3", span(8, 9)) fails RegisterError { .. }
+  expect register.record("SOC-3", span(8, 9), sample_date) fails RegisterError { .. }
 }
 
 test "a missing register can't be opened" {
@@ -32,7 +32,7 @@ test "an answer whose highest number is below a withdrawn one is stopped" {
   sim.allow_panics(1)
   register = sample_register()
   numbers = Numbers { issued: [span(1, 38)], withdrawn: [span(39, 40)] }
-  Registers.look_up.answer_next(Collection { title: "", numbers })
+  Registers.look_up.answer_next(Collection { title: "", numbers, as_of: sample_date })
   expect tasks.isolated(() => register.look_up("MS-12")) fails tasks.StopReport {
     reason: :panic,
     ..,

@@ -2,6 +2,7 @@
 """Tests the Python register and its glue by themselves. It runs in an empty folder."""
 
 import contextlib
+import datetime
 import errno
 import itertools
 import multiprocessing
@@ -117,6 +118,10 @@ class Recording(unittest.TestCase):
         self.assertTrue(FILE.read_text().startswith(before + "\nISSUED A 6-8 "))
         self.assertEqual(book.collection("A").issued, [(1, 9)])
         self.assertEqual(Register(FILE).collection("A").issued, [(1, 9)])
+
+    def test_dates_the_line_as_it_is_told(self):
+        register().record("A", 1, 2, datetime.date(2026, 12, 31))
+        self.assertTrue(FILE.read_text().endswith("\nISSUED A 1-2 2026-12-31 accrual\n"))
 
     def test_refuses_any_but_the_next_numbers(self):
         book = register("ISSUED A 1-5 1998-03-02\nWITHDRAWN A 6 1999-01-01\n")
@@ -336,11 +341,11 @@ class Glue(unittest.TestCase):
         register()
         book, boxes = glue["Register"].open(".", FILE.name), mock.Mock(first=1, last=5)
         with failing_sync():
-            self.assertRaises(self.StetError, book.record, "A", boxes)
+            self.assertRaises(self.StetError, book.record, "A", boxes, datetime.date.today())
 
         book.look_up("A")
         with failing_sync(), mock.patch("os.ftruncate", side_effect=OSError(errno.EROFS, "Read-only file system")):
-            self.assertRaises(OSError, book.record, "A", boxes)
+            self.assertRaises(OSError, book.record, "A", boxes, datetime.date.today())
         self.assertIn("ISSUED A 1-5 ", FILE.read_text())
 
 
