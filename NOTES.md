@@ -24,7 +24,7 @@
 3. An entry that names an unknown collection or asks for zero boxes is refused with its line number,
    and changes nothing.
 4. A crash of the register doesn't stop the queue, and no entry is recorded twice or silently lost.
-5. A box gets a label only once the register has its number.
+5. A box gets a label only once the register and issued.txt both have its number on disk.
 6. What the cataloguers wrote in the register is never changed.
 7. A line that asks for more boxes than the limit changes nothing.
 
@@ -43,6 +43,8 @@
 - If the command itself is killed, the accrual after the last one that it printed may be in the
   register without all of its labels. Its numbers stay used. If its entry was cut short before the
   end of the date, that's an entry that can't be read, which a cataloguer has to mend.
+- An accrual that's stopped with exit 3, or killed, may be in the register and not in issued.txt. It
+  then has no labels. All or part of its line may be left in issued.txt as a comment, `#SSUED ...`.
 - If the register can't be reopened after a crash, entries aren't recorded until it can be. It's
   tried again for each one.
 - A register with an entry for an undeclared collection isn't used at all.

@@ -5,6 +5,10 @@ import ./register { Registers, sample_date, sample_register }
 
 with Faults = FaultScript {}, Registers = CrashingRegisters {}
 
+pub fn sample_accrual(code: Str, first: BoxNumber, last: BoxNumber) -> Accrual {
+  Accrual { collection: code, title: "", boxes: span(first, last), date: sample_date }
+}
+
 fn accrue_with(faults: [Fault], register: Register, code: Str, count: numbering.BoxCount) -> Span {
   Faults.upcoming = copy faults
   accrue(register, Accession { collection: code, count }, Map()).boxes

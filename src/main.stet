@@ -4,6 +4,7 @@ import grants
 import io
 import reopen
 import ./accruals { Accrual, LastBoxes }
+import ./issued
 import ./labels
 import ./numbering { BoxCount }
 import ./queue { Entry }
@@ -15,13 +16,14 @@ claim never uses Registers.record except [accruals.accrue]
 // The claims on `work_through` cover every accrual and every label, and it runs at most once.
 claim never uses accruals.accrue except [try_entry]
 claim never uses try_entry except [work_through]
+claim never uses issued.add except [work_through]
 claim never uses labels.write except [work_through]
 claim before work_through { work_through never called }
 
 // Numbers the boxes of each accession in the queue, records them and writes their labels.
 data Options {
   queue: cli.File,             // has a line such as "MS-12 40" for each accession
-  register: cli.File,          // the folder that has register.txt
+  register: cli.File,          // the folder that has register.txt, where issued.txt is kept too
   labels: cli.File,            // gets a line added for each new box
   max_boxes: BoxCount = 1000,  // refuse a line that asks for more boxes than this
 }
@@ -117,28 +119,46 @@ fn report_left(line_numbers: [Int]) -> u8 {
 fn work_through(
   register: Register,
   entries: [Entry],
+  issued_file: Path,
   labels_file: Path,
   max_boxes: BoxCount,
 ) -> u8 {
-  claim never uses files except [Registers, labels.write]
+  claim never uses files except [Registers, issued.add, labels.write]
 
-  // Each entry is tried once, in order. Only labels or a report that can't be written stop that.
+  // Each entry is tried once, in order. Only a file or a report that can't be written stops that.
   claim before try_entry(_, entry, _, limit) {
     entries.get(try_entry.calls.size) == entry and limit == max_boxes
   }
 
   claim result == Exit.stopped.code or try_entry.calls.size == entries.size
-  claim (result == Exit.stopped.code) == (labels.write failed _ or io.write_stdout failed _)
+  claim (result == Exit.stopped.code)
+    == (issued.add failed _ or labels.write failed _ or io.write_stdout failed _)
   claim before try_entry {
-    labels.write never failed _ and io.write_stdout never failed _
+    issued.add never failed _ and labels.write never failed _ and io.write_stdout never failed _
   }
 
   // No accrual that's over the limit is recorded or labelled.
   claim before Registers.record(_, _, boxes) { boxes.last - boxes.first < max_boxes }
   claim before labels.write(_, accrual) { accrual.boxes.last - accrual.boxes.first < max_boxes }
 
-  // An entry that was recorded gets its labels once, and then is reported as done.
-  claim after try_entry returned some(accrual) { labels.write(labels_file, accrual) called }
+  // An entry that was recorded is added to issued.txt once, and nothing else is.
+  claim after try_entry returned some(accrual) { issued.add(issued_file, accrual) called }
+  claim before issued.add(file, accrual) {
+    file == issued_file and last try_entry returned some(done) and done == accrual
+  }
+
+  claim before issued.add {
+    issued.add.calls.size < try_entry.calls.count(call => call.result is some(some(_)))
+  }
+
+  // No box gets a label before both files have its number.
+  claim before labels.write(_, accrual) { issued.add(issued_file, accrual) returned _ }
+
+  // It then gets its labels once, and is reported as done.
+  claim after try_entry returned some(accrual) {
+    issued.add failed _ or labels.write(labels_file, accrual) called
+  }
+
   claim before labels.write(file, accrual) {
     file == labels_file and last try_entry returned some(done) and done == accrual
   }
@@ -148,7 +168,9 @@ fn work_through(
   }
 
   claim after try_entry(_, entry) returned some(accrual) {
-    labels.write failed _ or io.write_stdout("{summary(entry, accrual)}\n") called
+    issued.add failed _
+      or labels.write failed _
+      or io.write_stdout("{summary(entry, accrual)}\n") called
   }
 
   claim before io.write_stdout(text) {
@@ -204,6 +226,10 @@ fn work_through(
     }
 
     done = summary(entry, accrual)
+    issued.add(issued_file, accrual) catch e {
+      return report(:stopped, "stopped after recording {done}, which has no labels: {e}")
+    }
+
     labels.write(labels_file, accrual) catch e {
       return report(:stopped, "stopped after recording {done}, whose labels are incomplete: {e}")
     }
@@ -217,6 +243,8 @@ fn work_through(
   if lines_left.is_empty() { Exit.all_done.code } else { report_left(lines_left) }
 }
 
+fn Options.issued_file(self) -> Path { "{@register.path()}/{issued.file_name}" }
+
 fn labels_would_spoil_an_input(options: Options) -> Bool {
   io.is_same_file(options.labels.path(), options.queue.path())
     or io.is_same_file(options.labels.path(), "{options.register.path()}/{register.file_name}")
@@ -224,8 +252,9 @@ fn labels_would_spoil_an_input(options: Options) -> Bool {
 
 fn run(options: Options) -> u8 {
   // It works through the whole of the queue that was named, once it's this run's turn.
-  claim before work_through(_, entries, labels_file, max_boxes) {
-    labels_file == options.labels.path()
+  claim before work_through(_, entries, issued_file, labels_file, max_boxes) {
+    issued_file == options.issued_file()
+      and labels_file == options.labels.path()
       and max_boxes == options.max_boxes
       and io.lock returned _
       and any io.read(path) returned contents {
@@ -259,7 +288,13 @@ fn run(options: Options) -> u8 {
   folder = grants.writable(options.register.path())
   opened = reopen.after_crash(() => Register.open(folder, register.file_name))
   labels.prepare(options.labels.path())
-  work_through(opened, queue.entries(contents), options.labels.path(), options.max_boxes)
+  work_through(
+    opened,
+    queue.entries(contents),
+    options.issued_file(),
+    options.labels.path(),
+    options.max_boxes,
+  )
 }
 
 fn main() -> u8 {

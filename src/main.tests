@@ -1,7 +1,7 @@
 // These tests run main on a simulated machine. It calls the real Python, which gets its own copy of
 // testdata/archive.
 import server/scenarios {
-  CommandResult, read_file, run_command, set_disk_fault, start_command, write_file,
+  CommandResult, main_host, read_file, run_command, set_disk_fault, start_command, write_file,
 }
 import sim
 import ./faults { CrashingRegisters, Fault, FaultScript, Faults }
@@ -11,6 +11,7 @@ import ./register { Collection, RegisterError, Registers, sample_date }
 with Faults = FaultScript {}, Registers = CrashingRegisters {}
 
 const arguments = "queue --register testdata/archive --labels labels"
+const issued_path = "testdata/archive/issued.txt"
 
 fn with_tool(scene: fn()) {
   scenarios.run(main, autostart: false, files: [("testdata/archive/register.txt", "")], scene)
@@ -19,6 +20,11 @@ fn with_tool(scene: fn()) {
 fn run_queue(text: Str, more_arguments: Str = "") -> CommandResult {
   write_file("queue", text)
   run_command("{arguments} {more_arguments}".trim())
+}
+
+// Returns issued.txt's lines without their dates. test/drawn.py compares those with the register's.
+fn issued_lines() -> List<Text> {
+  (read_file(issued_path) else "").lines().map(line => line.words().list().first_items(3).join(" "))
 }
 
 test "each accrual follows the highest number that its collection has issued" with scenarios {
@@ -48,6 +54,7 @@ test "a refused entry is reported by its line, and changes nothing" with scenari
     }
 
     expect Registers.record.calls.size == 1
+    expect issued_lines() == ["ISSUED MS-12 41-41"]
     expect read_file("labels") == "MS-12\tBox 41\tPapers of Mayor Ada Brandt\n"
   })
 }
@@ -153,11 +160,30 @@ test "it stops, and names the boxes, if their labels can't be written" with scen
   with_tool(() => {
     write_file("labels", "")
     write_file("queue", "MS-12 2\nMS-12 1")
-    set_disk_fault(:full)
+    main_host().edit_disk(disk => { disk.free_bytes = 50 })  // issued.txt's line fits in this.
     result = run_command(arguments)
     expect result.exit_code == 3
-    expect result.stderr.starts_with("accrue: stopped after recording line 1: MS-12 boxes 41-42, ")
+    expect result.stderr.starts_with(
+      "accrue: stopped after recording line 1: MS-12 boxes 41-42, whose labels are incomplete: "
+    )
     expect Registers.record.calls.size == 1
+    expect issued_lines() == ["ISSUED MS-12 41-42"]
+  })
+}
+
+test "it stops, names the boxes and labels none, if issued.txt can't be written" with scenarios {
+  with_tool(() => {
+    write_file("labels", "")
+    write_file("queue", "MS-12 2\nMS-12 1")
+    set_disk_fault(:full)
+    result = run_command(arguments)
+    expect result.exit_code == 3 and result.stdout == ""
+    expect result.stderr.starts_with(
+      "accrue: stopped after recording line 1: MS-12 boxes 41-42, which has no labels: "
+    )
+    expect result.stderr.contains("issued.txt")
+    expect Registers.record.calls.size == 1
+    expect read_file("labels") == "" and issued_lines() == []
   })
 }
 
@@ -177,6 +203,7 @@ test "an accrual that can't be confirmed is named, and gets no labels" with scen
         + "accrue: every line is done except 1. Don't queue the others again.\n",
     }
 
+    expect issued_lines() == ["ISSUED MS-12 {next}-{next}"]
     expect read_file("labels") == "MS-12\tBox {next}\tPapers of Mayor Ada Brandt\n"
   })
 }

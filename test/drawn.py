@@ -14,6 +14,7 @@ from dataclasses import dataclass, field
 from pathlib import Path
 
 REGISTER, QUEUE, LABELS = Path("archive/register.txt"), Path("queue"), Path("labels")
+ISSUED = Path("archive/issued.txt")
 
 # Each is nearly another, and the last is never declared.
 *CODES, UNKNOWN = ["MS-1", "MS-12", "ms-1", "MS"]
@@ -51,6 +52,7 @@ def draw_register(rng):
     rng.shuffle(lines)
     line_end = rng.choice(["\n", "\r\n", "\r"])
     REGISTER.write_bytes((line_end.join(lines) + rng.choice(["", line_end])).encode())
+    ISSUED.unlink(missing_ok=True)
     return model
 
 
@@ -82,14 +84,19 @@ def expected_outcome(model, queue):
     return {"exit code": 1 if left else 0, "done": done, "errors": errors, "entries": entries, "labels": labels}
 
 
+def read_issued():
+    return ISSUED.read_bytes() if ISSUED.exists() else b""
+
+
 def actual_outcome(queue):
     QUEUE.write_text("".join(f"{code} {count}\n" for code, count in queue))
     LABELS.unlink(missing_ok=True)
-    before = REGISTER.read_bytes()
+    before, issued_before = REGISTER.read_bytes(), read_issued()
     command = [os.environ["PROGRAM"], QUEUE, "--register", REGISTER.parent, "--labels", LABELS]
     run = subprocess.run(command, capture_output=True, text=True, timeout=60)
     after = REGISTER.read_bytes()
     assert after.startswith(before), f"{before} became {after}"
+    assert read_issued() == issued_before + after[len(before):].lstrip(b"\n"), f"{read_issued()} isn't as in {after}"
     reached["a crash after a write"] += run.stderr.count("can't read this date")
     return {
         "exit code": run.returncode,

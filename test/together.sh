@@ -21,4 +21,5 @@ test "$failed" = 0
 seq 600 > expected
 grep '^MS-12' labels | cut -f 2 | tr -d 'Box ' | diff expected -
 test "$(grep -c '^ISSUED MS-12 ' archive/register.txt)" = 300
+grep ' accrual$' archive/register.txt | cmp - archive/issued.txt
 test "$(grep -c '^OLD-.	Box 2	' labels)" = 6
