@@ -54,5 +54,6 @@
   entry, unless it leaves the file's size and time as they were.
 - If a collection's highest number falls below a box that this run has labelled, as when an older
   copy is saved over the register, its entries aren't recorded until that's put right.
-- The labels file can't be the queue or the register. It's created even if every entry is refused.
+- The labels file can't be the queue, the register or issued.txt. It's created even if every entry is
+  refused.
 - A missing register is never started afresh, though a mistyped `--register` leaves an empty folder.

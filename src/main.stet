@@ -248,6 +248,12 @@ fn Options.issued_file(self) -> Path { "{@register.path()}/{issued.file_name}" }
 fn labels_would_spoil_an_input(options: Options) -> Bool {
   io.is_same_file(options.labels.path(), options.queue.path())
     or io.is_same_file(options.labels.path(), "{options.register.path()}/{register.file_name}")
+    or io.is_same_file(options.labels.path(), options.issued_file())
+    or io.is_within(options.labels.path(), options.issued_file())  // It may not exist yet.
+}
+
+fn refuse_labels() -> u8 {
+  report(:not_started, "--labels can't be the queue, the register or {issued.file_name}")
 }
 
 fn run(options: Options) -> u8 {
@@ -269,6 +275,10 @@ fn run(options: Options) -> u8 {
   }
 
   claim before labels.prepare { labels_would_spoil_an_input(options) returned false }
+  claim before work_through {
+    after labels.prepare returned _ { labels_would_spoil_an_input(options) returned false }
+  }
+
   claim if succeeds {
     work_through returned result
       or (labels_would_spoil_an_input(options) returned true and result == Exit.not_started.code)
@@ -276,9 +286,7 @@ fn run(options: Options) -> u8 {
 
   claim if fails { work_through never called }
 
-  if labels_would_spoil_an_input(options) {
-    return report(:not_started, "--labels can't be the queue or the register")
-  }
+  if labels_would_spoil_an_input(options) { return refuse_labels() }
 
   contents = io.read(options.queue.path())
 
@@ -288,6 +296,10 @@ fn run(options: Options) -> u8 {
   folder = grants.writable(options.register.path())
   opened = reopen.after_crash(() => Register.open(folder, register.file_name))
   labels.prepare(options.labels.path())
+
+  // A link to a missing issued.txt, or its name in another case, shows only once the file exists.
+  if labels_would_spoil_an_input(options) { return refuse_labels() }
+
   work_through(
     opened,
     queue.entries(contents),

@@ -156,6 +156,22 @@ test "nothing is recorded if the labels have nowhere safe to go" with scenarios 
   })
 }
 
+test "the labels can't go to issued.txt, whether or not it exists" with scenarios {
+  with_tool(() => {
+    write_file("queue", "MS-12 1")
+    if each(false, true) { write_file(issued_path, "# kept by accrue\n") }
+    before = read_file(issued_path)
+    file = each(issued_path, "./testdata/archive/../archive/issued.txt")
+    expect run_command("queue --register testdata/archive --labels {file}") == CommandResult {
+      exit_code: 2,
+      stderr: "accrue: --labels can't be the queue, the register or issued.txt\n",
+    }
+
+    expect Registers.record never called
+    expect read_file(issued_path) == before
+  })
+}
+
 test "it stops, and names the boxes, if their labels can't be written" with scenarios {
   with_tool(() => {
     write_file("labels", "")

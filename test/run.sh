@@ -30,6 +30,20 @@ cmp before archive/register.txt
 test ! -s labels
 
 printf 'MS-12 2\n' > queue
+
+# The labels can't reach issued.txt by a link, in either direction, even one that leads nowhere yet.
+refuses_labels() {
+  expect_exit 2 "$PROGRAM" queue --register archive --labels "$1"
+  expect_text err "--labels can't be"
+  cmp before archive/register.txt
+  test ! -s archive/issued.txt
+  rm -f "$1" archive/issued.txt
+}
+ln -s archive folder; refuses_labels folder/issued.txt
+ln -s archive/issued.txt link; refuses_labels link
+ln -s new archive/issued.txt; refuses_labels archive/new
+touch archive/issued.txt; ln archive/issued.txt link; refuses_labels link
+
 expect_exit 0 "$PROGRAM" queue --register archive --labels labels
 expect_text out 'line 1: MS-12 boxes 41-42'
 expect_text archive/register.txt 'ISSUED MS-12 41-42 '
