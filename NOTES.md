@@ -54,6 +54,8 @@
   entry, unless it leaves the file's size and time as they were.
 - If a collection's highest number falls below a box that this run has labelled, as when an older
   copy is saved over the register, its entries aren't recorded until that's put right.
+- issued.txt takes only `ISSUED` lines, with boxes and a date as in the register and no number above
+  2^63 - 1. Any other, even a `WITHDRAWN` line, is one that can't be read.
 - The labels file can't be the queue, the register or issued.txt. It's created even if every entry is
   refused.
 - A missing register is never started afresh, though a mistyped `--register` leaves an empty folder.

@@ -1,10 +1,94 @@
 // The command's own record of what it has issued, which outlasts an older copy of the register.
 // Each accrual has the same line here as it has there.
 import io
-import ./accruals { Accrual }
+import ./accruals { Accrual, LastBoxes }
+import ./numbering { BoxNumber }
 
 // Its name inside the register's folder.
 pub const file_name = "issued.txt"
+
+pub data Unreadable { line_numbers: List<Int> }
+
+data Entry { collection: Text, last_box: BoxNumber }
+type Line = skipped | entry(Entry) | unreadable
+
+// Lines, words, boxes and dates are read as legacy/accession_register.py reads them.
+const line_ends = ascii_set("\r\n")
+const spaces = ascii_set(" \t\u{b}\u{c}")
+
+fn is_date(word: [u8]) -> Bool {
+  shape = word.map(byte => if byte.is_digit() { u8('0') } else { byte })
+  shape == "0000-00-00".bytes or shape == "c.0000".bytes or shape == "n.d.".bytes
+}
+
+fn parse_entry(words: [[u8]]) -> Entry? {
+  [kind, code, boxes, date, ..] = words else return none
+  if kind != "ISSUED".bytes or not is_date(date) { return none }
+
+  (from, to) = boxes.cut('-')
+  first = try from.parse_digits(10)
+  last = try (to else from).parse_digits(10)
+  if first > last { return none }
+  Entry { collection: code.utf8() else Text.from_latin1(code), last_box: last }
+}
+
+fn parse_line(text: [u8]) -> Line {
+  words = text.split_in(spaces).filter(word => not word.is_empty())
+  if words.is_empty() or words[0].starts_with("#") { return :skipped }
+  :entry(parse_entry(words) else return :unreadable)
+}
+
+fn parse(contents: [u8]) -> List<Line> {
+  text = (contents.strip_prefix("\u{feff}") else contents).replace("\r\n", "\n")
+  text.split_in(line_ends).map(parse_line)
+}
+
+fn last_boxes(lines: [Line]) -> LastBoxes {
+  // No line is passed over for being unreadable.
+  claim fails == any line in lines { line is :unreadable }
+
+  // Each collection's number is the highest on its lines, whatever their order.
+  claim if succeeds {
+    every line in lines {
+      if line is :entry(entry) { entry.last_box <= (result.get(entry.collection) else 0) }
+    }
+  }
+
+  claim if succeeds {
+    every code, number in result {
+      any line in lines {
+        line is :entry(entry) and entry.collection == code and entry.last_box == number
+      }
+    }
+  }
+
+  var found: LastBoxes = Map(), line_numbers = List<Int>()
+  for at, line in lines {
+    match line {
+      :skipped => {}
+      :entry(entry) => if entry.last_box > (found.get(entry.collection) else 0) {
+        found[entry.collection] = entry.last_box
+      }
+      :unreadable => line_numbers.push(at + 1)
+    }
+  }
+
+  if not line_numbers.is_empty() { fail Unreadable { line_numbers } }
+  found
+}
+
+pub fn read(path: Path) -> LastBoxes {
+  // Only a file that's missing counts as empty.
+  claim if succeeds {
+    (io.read(path) failed io.Error { reason: :missing, .. } and result.is_empty())
+      or (any io.read(from) returned contents {
+        from == path and identical(result, last_boxes(parse(contents)))
+      })
+  }
+
+  contents = io.read(path) catch io.Error { reason: :missing, .. } { return Map() }
+  last_boxes(parse(contents))
+}
 
 fn line_for(accrual: Accrual) -> Text {
   "ISSUED {accrual.collection} {accrual.boxes.first}-{accrual.boxes.last} {accrual.date} accrual\n"

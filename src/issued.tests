@@ -1,5 +1,6 @@
 import system { FakeDisk }
 import ./accruals { sample_accrual }
+import ./numbering { Span }
 
 with Fs, Disk, FileInfo, FileControl = FakeDisk.new()
 
@@ -7,6 +8,74 @@ const earlier = "ISSUED SOC-3 8-8 2026-11-02 accrual"
 const added = "ISSUED MS-12 41-80 2026-12-31 accrual\n"
 
 fn add_sample() { add("issued.txt", sample_accrual("MS-12", 41, 80)) }
+
+fn read_contents(contents: [u8]) -> LastBoxes { last_boxes(parse(contents)) }
+
+test "a missing file is empty, but one that can't be read isn't" {
+  expect read("issued.txt").is_empty()
+  io.make_folders("issued.txt")
+  expect read("issued.txt") fails io.Error { reason: :is_folder, .. }
+}
+
+test "each collection has its highest number, in whatever order the lines are" {
+  text = "ISSUED A 8-9 2026-11-02 see 50-60\nISSUED a 007 n.d.\nISSUED A 3-4 c.1962"
+  expect read_contents(text) == Map.of_pairs([("A", 9), ("a", 7)])
+}
+
+test "blank lines, comments, line endings and old encodings are as in the register" {
+  end = each("\n", "\r\n", "\r")
+  text = concat([
+    "\u{feff}# ISSUED A 90 n.d.{end}{end} \t{end}  #Caf",
+    [0xe9],
+    end,
+    "\tISSUED  Caf",
+    [0xe9],
+    "\u{b}1-2\u{c}n.d. Caf",
+    [0xe9],
+    end,
+  ])
+  expect read_contents(text) == Map.of_pairs([("Café", 2)])
+  expect read_contents(concat([text, "?"])) fails Unreadable { line_numbers: [6] }
+}
+
+test "any other line is named, even one that has no line ending" {
+  line = each(
+    "ISSUED A 41-8O n.d.",
+    "ISSUED A 1 - 40 n.d.",
+    "ISSUED A 1-10 15-20 n.d.",
+    "ISSUED A 41-8 n.d.",
+    "ISSUED A 1- n.d.",
+    "ISSUED A -4 n.d.",
+    "ISSUED A +4 n.d.",
+    "ISSUED A 9223372036854775808 n.d.",
+    "ISSUED A 1-4",
+    "ISSUED A 1-4 2026-11",
+    "ISSUED",
+    "ISUED A 1 n.d.",
+    "WITHDRAWN A 1 n.d.",
+    "COLLECTION A Papers",
+  )
+  expect read_contents("{line}\n{earlier}\n{line}") fails Unreadable { line_numbers: [1, 3] }
+}
+
+test "any accrual's line reads back" (boxes: Span) {
+  add("issued.txt", sample_accrual("Zürich-1", boxes.first, boxes.last))
+  expect (read("issued.txt").get("Zürich-1") else 0) == boxes.last
+}
+
+// A failure that can't be undone leaves what a kill at that point would.
+test "wherever a write is cut short, the file can still be read and added to" {
+  io.save("issued.txt", earlier + each("\n", ""))
+  Fs.free_bytes = each(0..=added.size + 1)
+  Fs.failing_changes = [each(0..8), 0, 0, 0, 0, 0, 0, 0]
+  add_sample() catch _ {}
+  (Fs.free_bytes, Fs.failing_changes) = (1000, [])
+
+  found = read("issued.txt")
+  expect found.get("SOC-3") == 8 and found.get("MS-12") is none | some(80)
+  add("issued.txt", sample_accrual("MS-12", 81, 81))
+  expect read("issued.txt") == Map.of_pairs([("SOC-3", 8), ("MS-12", 81)])
+}
 
 test "a line is added to a new file, and outlasts a power cut" {
   add_sample()

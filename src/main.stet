@@ -293,6 +293,7 @@ fn run(options: Options) -> u8 {
   // Runs take turns. The lock is held here, since one in Python would be lost in a crash, and
   // another run's boxes could then be mistaken for this one's.
   _lock = io.lock("{options.register.path()}/")
+  _ = issued.read(options.issued_file())
   folder = grants.writable(options.register.path())
   opened = reopen.after_crash(() => Register.open(folder, register.file_name))
   labels.prepare(options.labels.path())
@@ -323,6 +324,8 @@ fn main() -> u8 {
   run(options) catch failure {
     report(:not_started, match failure {
       io.Error(e) => "{e}"
+      issued.Unreadable(e) => "{options.register}/{issued.file_name}: "
+        + e.line_numbers.map(number => "can't read line {number}").join(", ")
       register.RegisterError(e) => "{options.register}/{register.file_name}: {e.message}"
     })
   }

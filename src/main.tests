@@ -122,6 +122,30 @@ test "it doesn't start without a queue and a register" with scenarios {
   })
 }
 
+test "it doesn't start if a line of issued.txt can't be read" with scenarios {
+  with_tool(() => {
+    write_file(
+      issued_path,
+      "ISSUED MS-12 41-8O 2026-11-02 accrual\nISSUED SOC-3 3-4 n.d.\nISSUED\n",
+    )
+    expect run_queue("SOC-3 1") == CommandResult {
+      exit_code: 2,
+      stderr: "accrue: testdata/archive/issued.txt: can't read line 1, can't read line 3\n",
+    }
+
+    expect Registers.record never called
+  })
+}
+
+test "it doesn't start if issued.txt can't be read" with scenarios {
+  with_tool(() => {
+    write_file("{issued_path}/inside", "")
+    result = run_queue("SOC-3 1")
+    expect result.exit_code == 2 and result.stderr.contains("issued.txt")
+    expect Registers.record never called
+  })
+}
+
 test "it stops, and says where, if nobody reads its report" with scenarios {
   with_tool(() => {
     write_file("queue", "MS-12 1\nMS-12 1\n")
