@@ -274,6 +274,13 @@ fn run(options: Options) -> u8 {
     accrual.boxes.last - accrual.boxes.first < options.max_boxes
   }
 
+  // No box is labelled with a number that issued.txt had when this run's turn came, whatever the
+  // register answers.
+  claim before issued.read(file) { file == options.issued_file() and io.lock returned _ }
+  claim before labels.write(_, accrual) {
+    last issued.read returned kept and accrual.boxes.first > (kept.get(accrual.collection) else 0)
+  }
+
   claim before labels.prepare { labels_would_spoil_an_input(options) returned false }
   claim before work_through {
     after labels.prepare returned _ { labels_would_spoil_an_input(options) returned false }

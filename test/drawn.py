@@ -117,8 +117,24 @@ def check(seed):
         assert actual == expected, f"{inputs}\nexpected {expected}\nbut got  {actual}"
 
 
+def check_saved_over(seed):
+    """Whatever is saved over the register between runs, no two labels are for the same box."""
+    rng = random.Random(seed)
+    draw_register(rng)
+    copies, labels = [], Counter()
+    for _day in range(4):
+        copies.append(REGISTER.read_bytes())
+        queue = [(rng.choice(CODES), rng.choice([1, 2, 40])) for _ in range(4)]
+        labels.update(actual_outcome(queue)["labels"])
+        assert set(labels.values()) <= {1}, f"seed {seed} repeats {labels.most_common(1)}"
+        lines, lost_code = rng.choice(copies).splitlines(), rng.choice(CODES + [UNKNOWN] * 4).encode()
+        REGISTER.write_bytes(b"\n".join(line for line in lines if lost_code not in line.split()))
+
+
 REGISTER.parent.mkdir(exist_ok=True)
 for seed in range(int(sys.argv[1]) if len(sys.argv) > 1 else 80):
     check(seed)
+    if seed % 4 == 0:
+        check_saved_over(seed)
 assert len(reached) == 4 and min(reached.values()) >= 10, reached
 print(dict(reached))
