@@ -1,10 +1,6 @@
 # Notes
 
 ## Open questions
-- **Should the command keep its own record of what it has issued?** If a cataloguer saves an older
-  copy over the register, the next run reuses the lost numbers without a word. A second file could
-  catch that, but then a mistaken accrual would have to be removed from both. For now the register
-  is the only record. Only a lock that cataloguers also took would rule out every clash with them.
 - **Should there be a way to write an accrual's labels again?** After a full disk, a kill or an
   accrual that wasn't confirmed, boxes can be in the register without labels. Queueing them again
   gives new numbers, so for now those labels have to be made by hand.
@@ -26,7 +22,10 @@
 4. A crash of the register doesn't stop the queue, and no entry is recorded twice or silently lost.
 5. A box gets a label only once the register and issued.txt both have its number on disk.
 6. What the cataloguers wrote in the register is never changed.
-7. A line that asks for more boxes than the limit changes nothing.
+7. While issued.txt is left alone, no run labels a number that an earlier run put there, whatever is
+   saved over the register.
+8. A kill or a full disk never leaves issued.txt so that it stops later runs.
+9. A line that asks for more boxes than the limit changes nothing.
 
 ## Other rules
 - A collection's code is one word, and its case matters. Its first box is number 1.
@@ -52,8 +51,8 @@
 - An accrual is dated today, in local time. There's a warning if the entry before it is dated later.
 - Runs on one register wait for each other. An edit by hand during a run is read before the next
   entry, unless it leaves the file's size and time as they were.
-- If a collection's highest number falls below a box that this run has labelled, as when an older
-  copy is saved over the register, its entries aren't recorded until that's put right.
+- issued.txt is read once, when a run's turn comes, so a later edit of it counts from the next run.
+- An entry for a collection that's only in issued.txt is reported as lost, and not as unknown.
 - issued.txt takes only `ISSUED` lines, with boxes and a date as in the register and no number above
   2^63 - 1. Any other, even a `WITHDRAWN` line, is one that can't be read.
 - The labels file can't be the queue, the register or issued.txt. It's created even if every entry is

@@ -18,14 +18,14 @@ pub type Accrual {
   pub readonly date: Date,  // as it is on the register's line
 }
 
-// The last box that this run has labelled in each collection, by its code.
+// The highest box that issued.txt has for each collection, by its code.
 pub type LastBoxes = Map<Text, BoxNumber>
 
 // All but the last leave the register as it was.
 pub type Problem =
   | unknown_collection
   | out_of_numbers
-  | lost_box(BoxNumber)  // This run labelled it, but the register's highest number is now lower.
+  | lost_box(BoxNumber)  // issued.txt has it, but the register's highest number is now lower.
   | register_error(Text)
   | keeps_crashing
   | unconfirmed(Span)  // It crashed while recording these, and can't say whether it has.
@@ -137,6 +137,9 @@ pub fn accrue(register: Register, accession: Accession, last_boxes: LastBoxes) -
     }
   }
 
+  // Nor a number that it has lost.
+  claim before Registers.record(_, code, boxes) { boxes.first > (last_boxes.get(code) else 0) }
+
   // A refused entry changes nothing.
   claim if fails :unknown_collection or fails :out_of_numbers or fails :lost_box(_) {
     Registers.record never called
@@ -144,6 +147,7 @@ pub fn accrue(register: Register, accession: Accession, last_boxes: LastBoxes) -
 
   // An entry is turned down only for a true reason. A proof can't see a crash, only its note.
   claim if fails :unknown_collection { Registers.look_up(_, accession.collection) returned none }
+  claim if fails :unknown_collection { (last_boxes.get(accession.collection) else 0) == 0 }
   claim if fails :out_of_numbers {
     any Registers.look_up(_, asked) returned some(found) {
       asked == accession.collection
@@ -153,8 +157,9 @@ pub fn accrue(register: Register, accession: Accession, last_boxes: LastBoxes) -
 
   claim if fails :lost_box(number) {
     last_boxes.get(accession.collection) == number
-      and any Registers.look_up(_, asked) returned some(found) {
-        asked == accession.collection and highest(found.numbers.issued) < number
+      and any Registers.look_up(_, asked) returned answer {
+        asked == accession.collection
+          and (if answer is some(found) { highest(found.numbers.issued) } else { 0 }) < number
       }
   }
 
@@ -185,8 +190,12 @@ pub fn accrue(register: Register, accession: Accession, last_boxes: LastBoxes) -
     result.boxes.first > (last_boxes.get(result.collection) else 0)
   }
 
-  collection = look_up(register, accession.collection)
   last_box = last_boxes.get(accession.collection) else 0
+  collection = look_up(register, accession.collection) catch :unknown_collection {
+    if last_box > 0 { fail Problem.lost_box(last_box) }
+    fail Problem.unknown_collection
+  }
+
   if highest(collection.numbers.issued) < last_box { fail Problem.lost_box(last_box) }
   boxes = collection.numbers.next_boxes(accession.count) else fail Problem.out_of_numbers
   date = collection.as_of

@@ -55,6 +55,7 @@ fn describe(problem: accruals.Problem, code: Str) -> Text {
     :out_of_numbers => "refused: {code} can't number that many boxes"
     :lost_box(number) =>
       "not recorded: the register has lost {code} box {number}. Was an older copy saved over it?"
+        + " See {issued.file_name} for the lines to copy back."
     :register_error(message) => "not recorded: {message}"
     :keeps_crashing => "not recorded: the register keeps failing on {code}"
     :unconfirmed(boxes) =>
@@ -119,6 +120,7 @@ fn report_left(line_numbers: [Int]) -> u8 {
 fn work_through(
   register: Register,
   entries: [Entry],
+  issued_before: LastBoxes,
   issued_file: Path,
   labels_file: Path,
   max_boxes: BoxCount,
@@ -186,10 +188,15 @@ fn work_through(
     }
   }
 
-  // The register is only held to boxes that this run has labelled.
+  // Nor with a number that an earlier run put in issued.txt.
+  claim before labels.write(_, accrual) {
+    accrual.boxes.first > (issued_before.get(accrual.collection) else 0)
+  }
+
+  // The register is only held to those numbers, and to boxes that this run has labelled.
   claim before try_entry(_, _, last_boxes) {
     every code, number in last_boxes {
-      any labels.write(_, accrual) returned _ {
+      issued_before.get(code) == number or any labels.write(_, accrual) returned _ {
         accrual.collection == code and accrual.boxes.last == number
       }
     }
@@ -214,11 +221,13 @@ fn work_through(
     }
   }
 
-  var lines_left = List<Int>(), last_boxes: LastBoxes = Map()
+  var lines_left = List<Int>(), last_boxes = copy issued_before
   for entry in entries {
     invariant every labels.write(_, earlier) returned _ {
       earlier.boxes.last <= (last_boxes.get(earlier.collection) else 0)
     }
+
+    invariant every code, number in issued_before { number <= (last_boxes.get(code) else 0) }
 
     accrual = try_entry(register, entry, last_boxes, max_boxes) else {
       lines_left.push(entry.line_number)
@@ -258,11 +267,12 @@ fn refuse_labels() -> u8 {
 
 fn run(options: Options) -> u8 {
   // It works through the whole of the queue that was named, once it's this run's turn.
-  claim before work_through(_, entries, issued_file, labels_file, max_boxes) {
+  claim before work_through(_, entries, issued_before, issued_file, labels_file, max_boxes) {
     issued_file == options.issued_file()
       and labels_file == options.labels.path()
       and max_boxes == options.max_boxes
       and io.lock returned _
+      and (last issued.read returned kept and identical(kept, issued_before))
       and any io.read(path) returned contents {
         path == options.queue.path() and entries == queue.entries(contents)
       }
@@ -300,7 +310,7 @@ fn run(options: Options) -> u8 {
   // Runs take turns. The lock is held here, since one in Python would be lost in a crash, and
   // another run's boxes could then be mistaken for this one's.
   _lock = io.lock("{options.register.path()}/")
-  _ = issued.read(options.issued_file())
+  issued_before = issued.read(options.issued_file())
   folder = grants.writable(options.register.path())
   opened = reopen.after_crash(() => Register.open(folder, register.file_name))
   labels.prepare(options.labels.path())
@@ -311,6 +321,7 @@ fn run(options: Options) -> u8 {
   work_through(
     opened,
     queue.entries(contents),
+    issued_before,
     options.issued_file(),
     options.labels.path(),
     options.max_boxes,

@@ -27,6 +27,11 @@ fn issued_lines() -> List<Text> {
   (read_file(issued_path) else "").lines().map(line => line.words().list().first_items(3).join(" "))
 }
 
+fn lost(line_number: Int, box: Str) -> Text {
+  "line {line_number}: not recorded: the register has lost {box}. Was an older copy saved over it? "
+    + "See issued.txt for the lines to copy back."
+}
+
 test "each accrual follows the highest number that its collection has issued" with scenarios {
   with_tool(() => {
     expect run_queue("MS-12 40\nSOC-3 1\nNEW-1 2\nMS-12 2\n") == CommandResult {
@@ -282,13 +287,36 @@ test "an entry isn't recorded if the register has lost a box from this run" with
       exit_code: 1,
       stdout: "line 1: MS-12 boxes 41-42\nline 3: MS-12 box 43\n",
       stderr: """
-        line 2: not recorded: the register has lost MS-12 box 42. Was an older copy saved over it?
+        {lost(2, "MS-12 box 42")}
         accrue: every line is done except 2. Don't queue the others again.
 
         """,
     }
 
     expect Registers.record.calls.size == 2
+  })
+}
+
+test "entries are left where the register is behind issued.txt, or lacks the collection"
+    with scenarios {
+  with_tool(() => {
+    before = "# kept by accrue\r\nISSUED GONE-5 1-3 2026-11-02 accrual\r\n\r\n"
+      + "ISSUED MS-12 21-30 2026-11-02 accrual\r\nISSUED SOC-3 8-9 2026-11-02 accrual\r\n"
+      + "ISSUED SOC-3 3-4 2026-11-03 accrual\r\n"
+    write_file(issued_path, before)
+    expect run_queue("GONE-5 1\nMS-12 2\nSOC-3 2\n") == CommandResult {
+      exit_code: 1,
+      stdout: "line 2: MS-12 boxes 41-42\n",
+      stderr: """
+        {lost(1, "GONE-5 box 3")}
+        {lost(3, "SOC-3 box 9")}
+        accrue: every line is done except 1, 3. Don't queue the others again.
+
+        """,
+    }
+
+    expect Registers.record.calls.size == 1
+    expect read_file(issued_path)?.strip_prefix(before)?.lines().size == 1
   })
 }
 

@@ -11,6 +11,7 @@ import unittest
 from pathlib import Path
 
 REGISTER, QUEUE, LABELS = Path("archive/register.txt"), Path("queue"), Path("labels")
+ISSUED = Path("archive/issued.txt")
 COMMAND = [os.environ["PROGRAM"], QUEUE, "--register", REGISTER.parent, "--labels", LABELS]
 
 # OLD-1's date crashes the register just after its next entry is written.
@@ -22,9 +23,9 @@ ISSUED OLD-1 1-6 c.1962
 """
 
 
-def recorded():
+def recorded(file=REGISTER):
     """Returns the code and boxes of each accrual, as in "MS-12 41-42"."""
-    lines = REGISTER.read_text().splitlines()
+    lines = [line for line in file.read_text().splitlines() if not line.startswith("#")]
     return [" ".join(line.split()[1:3]) for line in lines if line.endswith(" accrual")]
 
 
@@ -87,6 +88,7 @@ class Case(unittest.TestCase):
     def setUp(self):
         REGISTER.parent.mkdir(exist_ok=True)
         REGISTER.write_text(ORIGINAL)
+        ISSUED.unlink(missing_ok=True)
         LABELS.write_text("")
 
 
@@ -132,6 +134,11 @@ class Killed(Case):
         self.assertLessEqual({*printed, *(first + 1 for first in printed)}, set(numbers))
         self.assertLessEqual(set(numbers), set(range(41, firsts[-1] + 2)))
 
+        # issued.txt has every number that was labelled, and none that the register hasn't.
+        self.assertLessEqual(set(recorded(ISSUED)), set(recorded()))
+        kept = {int(end) for accrual in recorded(ISSUED) for end in accrual.split()[1].split("-")}
+        self.assertLessEqual(set(numbers), kept)
+
 
 class ChangedMeanwhile(Case):
     def check_failure_to_reopen(self, damage):
@@ -166,6 +173,20 @@ class ChangedMeanwhile(Case):
         saved.replace(REGISTER)
         self.assertEqual(run.finish(), (1, ["MS-12 boxes 41-42", "MS-12 box 61"]))
         self.assertEqual(recorded(), ["MS-12 41-42", "MS-12 61-61"])
+
+    def test_a_run_that_waited_its_turn_does_not_reuse_what_the_run_before_issued(self):
+        first = HeldRun(self, PAUSE, "MS-12 2", PAUSE)
+        first.next_reason()
+        QUEUE.write_text("MS-12 1\n")
+        second = self.enterContext(subprocess.Popen(COMMAND, stderr=subprocess.PIPE, text=True))
+        self.addCleanup(second.kill)
+        time.sleep(0.5)  # It reaches the lock before the first run has issued anything.
+        while not labelled():
+            first.next_reason()
+        REGISTER.write_text(ORIGINAL)
+        self.assertEqual(first.finish(), (1, ["MS-12 boxes 41-42"]))
+        self.assertIn("has lost MS-12 box 42.", second.stderr.read())
+        self.assertEqual(labelled(), ["MS-12 41", "MS-12 42"])
 
     def test_a_run_does_not_reuse_its_numbers_after_an_older_copy_is_saved(self):
         run = HeldRun(self, "MS-12 2", PAUSE, "MS-12 1", "OLD-1 1")
