@@ -4,6 +4,7 @@
 import contextlib
 import os
 import random
+import resource
 import signal
 import subprocess
 import time
@@ -138,6 +139,24 @@ class Killed(Case):
         self.assertLessEqual(set(recorded(ISSUED)), set(recorded()))
         kept = {int(end) for accrual in recorded(ISSUED) for end in accrual.split()[1].split("-")}
         self.assertLessEqual(set(numbers), kept)
+
+
+class OutOfRoom(Case):
+    def test_a_line_that_only_partly_fits_in_issued_txt_does_not_stop_the_next_run(self):
+        comment = "#" * 2_000_000 + "\n"  # Stet's runtime can't call Python under a much lower limit.
+        ISSUED.write_text(comment)
+        QUEUE.write_text("MS-12 2\nMS-12 1\n")
+        limit = (len(comment) + len("ISSUED MS-12 41-4"),) * 2
+        run = subprocess.run(
+            COMMAND, capture_output=True, text=True, timeout=60,
+            preexec_fn=lambda: resource.setrlimit(resource.RLIMIT_FSIZE, limit),
+        )
+        self.assertEqual(run.returncode, 3)
+        self.assertIn("MS-12 boxes 41-42, which has no labels", run.stderr)
+        self.assertEqual((recorded(), ISSUED.read_text(), labelled()), (["MS-12 41-42"], comment, []))
+
+        self.assertEqual(run_to_the_end("MS-12 1\n"), ["line 1: MS-12 box 43"])
+        self.assertEqual(recorded(ISSUED), ["MS-12 43-43"])
 
 
 class ChangedMeanwhile(Case):

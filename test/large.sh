@@ -1,5 +1,6 @@
 #!/bin/sh
-# A register of 200,000 entries, a queue of 2,000 accessions, and one accrual of a million boxes.
+# A register of 200,000 entries, half of them in issued.txt too, a queue of 2,000 accessions, and one
+# accrual of a million boxes.
 set -eu
 
 mkdir archive
@@ -12,11 +13,13 @@ awk 'BEGIN {
     }
   }
 }' > archive/register.txt
+grep '^ISSUED ' archive/register.txt > archive/issued.txt
 { seq 1000; seq 1000; } | sed 's/.*/C-& 5/' > queue
 echo 'C-1 1000000' >> queue
 
 "$PROGRAM" queue --register archive --labels labels --max-boxes 1000000 > out
 test "$(tail -n 1 out)" = 'line 2001: C-1 boxes 1011-1001010'
 test "$(wc -l < labels)" = 1010000
+grep '^ISSUED ' archive/register.txt | cmp - archive/issued.txt
 seq 1001 1001010 > expected
 grep '^C-1	' labels | cut -f 2 | tr -d 'Box ' | cmp expected -
