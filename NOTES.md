@@ -1,17 +1,7 @@
 # Notes
 
 ## Open questions
-- **Should there be a way to write an accrual's labels again?** After a full disk, a kill or an
-  accrual that wasn't confirmed, boxes can be in the register without labels. Queueing them again
-  gives new numbers, so for now those labels have to be made by hand.
-- **Should one entry for an undeclared collection stop the whole queue?** It does, since a mistyped
-  code could hide any collection's highest number. Warning and carrying on would risk a reuse.
-- **Should running the same queue twice be refused?** An entry names only a collection and a count,
-  so a repeat looks just like a second delivery. For now it's taken as one, and gets new numbers.
-  An accession number on each entry would settle it.
-- **What if an old entry's box numbers can't be read at all?** The collection's highest number is
-  then unknown, and a guess could issue one twice. So that collection's accruals aren't recorded
-  until a cataloguer mends the entry, and the rest of the queue is finished.
+None.
 
 ## Rules that must always hold
 1. No box number is issued twice in a collection, even if the register crashes.
@@ -42,8 +32,10 @@
 - If the command itself is killed, the accrual after the last one that it printed may be in the
   register without all of its labels. Its numbers stay used. If its entry was cut short before the
   end of the date, that's an entry that can't be read, which a cataloguer has to mend.
-- An accrual that's stopped with exit 3, or killed, may be in the register and not in issued.txt. It
-  then has no labels. All or part of its line may be left in issued.txt as a comment, `#SSUED ...`.
+- An accrual that's stopped or killed before it's in issued.txt has no labels, and its numbers stay
+  used in the register. All or part of its line may be left in issued.txt as a comment, `#SSUED ...`.
+- Labels can't be written again. Queueing the boxes again gives new numbers, so any that are missing
+  have to be made by hand.
 - If the register can't be reopened after a crash, entries aren't recorded until it can be. It's
   tried again for each one.
 - A register with an entry for an undeclared collection isn't used at all.
@@ -56,5 +48,5 @@
 - issued.txt takes only `ISSUED` lines, with boxes and a date as in the register and no number above
   2^63 - 1. Any other, even a `WITHDRAWN` line, is one that can't be read.
 - The labels file can't be the queue, the register or issued.txt. It's created even if every entry is
-  refused.
+  refused. A link to a missing issued.txt is refused too, and leaves that file there, empty.
 - A missing register is never started afresh, though a mistyped `--register` leaves an empty folder.
