@@ -12,10 +12,16 @@ None.
 4. A crash of the register doesn't stop the queue, and no entry is recorded twice or silently lost.
 5. A box gets a label only once the register and issued.txt both have its number on disk.
 6. What the cataloguers wrote in the register is never changed.
-7. While issued.txt is left alone, no run labels a number that an earlier run put there, whatever is
-   saved over the register.
-8. A kill or a full disk never leaves issued.txt so that it stops later runs.
+7. While issued.txt is left alone, no box number is labelled for two different accruals, whatever is
+   saved over the register. Only finishing or reprinting an accession labels a number again.
+8. A kill or a full disk never leaves issued.txt or finished.txt so that it stops later runs.
 9. A line that asks for more boxes than the limit changes nothing.
+10. However often a queue is run, crashes or is killed, no accession number gets a second set of
+    boxes in its collection.
+11. When a line with an accession number is reported done, each of its boxes that isn't withdrawn has
+    had a label written. A kill may cause a label to be written twice, but never skipped.
+12. With `--reprint`, the register never changes.
+13. Every line of issued.txt is fit to copy back into the register.
 
 ## Other rules
 - A collection's code is one word, and its case matters. Its first box is number 1.
@@ -31,11 +37,24 @@ None.
   It's then left there, and handled like a crash while recording.
 - If the command itself is killed, the accrual after the last one that it printed may be in the
   register without all of its labels. Its numbers stay used. If its entry was cut short before the
-  end of the date, that's an entry that can't be read, which a cataloguer has to mend.
+  end of the date, that's an entry that can't be read, which a cataloguer has to mend. An entry with
+  an accession number is never left in part, except as a comment, `#SSUED ...`, that uses no numbers.
 - An accrual that's stopped or killed before it's in issued.txt has no labels, and its numbers stay
   used in the register. All or part of its line may be left in issued.txt as a comment, `#SSUED ...`.
-- Labels can't be written again. Queueing the boxes again gives new numbers, so any that are missing
-  have to be made by hand.
+- Labels can be written again only for an accrual that has an accession number. Queueing any other
+  again gives new numbers, so its missing labels have to be made by hand.
+- A line with an accession number is checked in this order: the line itself and the box limit, what
+  holds up its collection, whether the records disagree, and then its count.
+- When an accession is finished, the line that issued.txt lacked gets the register's date, but none
+  of the remark after the accession number.
+- An accession is already done if finished.txt has each of its boxes that isn't withdrawn, whatever
+  issued.txt lacks. So taking back a withdrawal can make it unfinished again. One whose boxes are all
+  withdrawn is finished once, with no labels.
+- An accession that's recorded afresh, after its numbers were freed, loses what finished.txt had for
+  it first. If that can't be written, it isn't recorded.
+- A line of finished.txt that can't be understood is skipped, so its labels may be written again. If
+  the file itself can't be read, the run doesn't start.
+- A reprint that's killed leaves a finished accession finished.
 - If the register can't be reopened after a crash, entries aren't recorded until it can be. It's
   tried again for each one.
 - A register with an entry for an undeclared collection isn't used at all.
@@ -43,10 +62,12 @@ None.
 - An accrual is dated today, in local time. There's a warning if the entry before it is dated later.
 - Runs on one register wait for each other. An edit by hand during a run is read before the next
   entry, unless it leaves the file's size and time as they were.
-- issued.txt is read once, when a run's turn comes, so a later edit of it counts from the next run.
+- issued.txt and finished.txt are read once, when a run's turn comes, so a later edit of either
+  counts from the next run.
 - An entry for a collection that's only in issued.txt is reported as lost, and not as unknown.
 - issued.txt takes only `ISSUED` lines, with boxes and a date as in the register and no number above
   2^63 - 1. Any other, even a `WITHDRAWN` line, is one that can't be read.
-- The labels file can't be the queue, the register or issued.txt. It's created even if every entry is
-  refused. A link to a missing issued.txt is refused too, and leaves that file there, empty.
+- The labels file can't be the queue, the register, issued.txt or finished.txt. It's created even if
+  every entry is refused. A link to one of the last two is refused even if that file is missing, and
+  leaves it there, empty.
 - A missing register is never started afresh, though a mistyped `--register` leaves an empty folder.
