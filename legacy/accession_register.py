@@ -5,7 +5,8 @@
     WITHDRAWN MS-12 39-40 2004-11-30 returned to the family
 
 An entry has a collection, a box or a run of boxes, a date and any remark. Entries copied from the
-card index have c.1962 or n.d. for a date.
+card index have c.1962 or n.d. for a date. An ISSUED entry whose remark begins "accrual [2027.014]"
+belongs to the accession with that number.
 
 Known fault: an entry that this module can't understand ends the whole process. One whose boxes
 can't be read does that whenever its collection is looked up. One with a card-index date does it
@@ -65,6 +66,13 @@ def _span(line):
     return first, last
 
 
+def _accession(line):
+    match line.words:
+        case ["ISSUED", _, _, _, "accrual", word] if word.startswith("[") and word.endswith("]"):
+            return word[1:-1]
+    return None
+
+
 def _merged(spans):
     runs = []
     for first, last in sorted(spans):
@@ -109,7 +117,11 @@ class Register:
             self._collections[code] = Collection(self._titles[code], issued, withdrawn)
         return self._collections.get(code)
 
-    def record(self, code, first, last, today=None):
+    def entries_for(self, code, accession):
+        """Returns (first, last, date) for each entry of an accession, as collection() last read the file."""
+        return [(*_span(line), line.words[3]) for line in self._accessions.get((code, accession), [])]
+
+    def record(self, code, first, last, today=None, accession=None):
         """Issues the boxes from first to last. They're on the disk when this returns."""
         collection = self.collection(code)
         if collection is None:
@@ -117,16 +129,22 @@ class Register:
         highest = collection.issued[-1][1] if collection.issued else 0
         if not highest + 1 == first <= last:
             raise RegisterError(f"the next box of {code} is {highest + 1}, so {first}-{last} can't be issued")
+        if self.entries_for(code, accession):
+            raise RegisterError(f"{code} already has accession {accession}")
 
         today = today or datetime.date.today()
-        words = ["ISSUED", code, f"{first}-{last}", today.isoformat()]
-        version = self._append(f"{' '.join(words)} accrual\n".encode())
+        words = ["ISSUED", code, f"{first}-{last}", today.isoformat(), "accrual"]
+        if accession:
+            words.append(f"[{accession}]")
+        version = self._append(f"{' '.join(words)}\n".encode())
 
         lines = self._entries[code]
         if lines:
             _warn_if_dated_after(lines[-1], today)
         self._line_count += 1
         lines.append(_Line(self._line_count, words))
+        if accession:
+            self._accessions[code, accession].append(lines[-1])
         self._collections[code] = collection._replace(issued=_merged(collection.issued + [(first, last)]))
         self._version = version
 
@@ -169,7 +187,7 @@ class Register:
             os.fsync(file.fileno())
 
         lines = contents.removeprefix(codecs.BOM_UTF8).splitlines()
-        titles, entries = {}, defaultdict(list)
+        titles, entries, accessions = {}, defaultdict(list), defaultdict(list)
         for number, text in enumerate(lines, 1):
             words = [_decode(word) for word in text.split()]
             if not words or words[0].startswith("#"):
@@ -179,13 +197,16 @@ class Register:
             if words[0] == "COLLECTION":
                 titles[words[1]] = " ".join(words[2:])
             else:
-                entries[words[1]].append(_Line(number, words[:4]))
+                line = _Line(number, words[:6])
+                entries[words[1]].append(line)
+                if accession := _accession(line):
+                    accessions[words[1], accession].append(line)
 
         # An entry with a mistyped code could hold any collection's highest number.
         for code, (line, *_) in entries.items():
             if code not in titles:
                 raise RegisterError(f"line {line.number} of the register names an unknown collection, {code}")
 
-        self._titles, self._entries, self._collections = titles, entries, {}
+        self._titles, self._entries, self._accessions, self._collections = titles, entries, accessions, {}
         self._contents, self._line_count = bytearray(contents), len(lines)
         self._version = version

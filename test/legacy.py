@@ -189,6 +189,31 @@ class Recording(unittest.TestCase):
         self.assertEqual(Register(FILE).collection("A").issued, [(1, 8)])
 
 
+class Accessions(unittest.TestCase):
+    def test_an_entry_belongs_to_the_accession_that_its_remark_begins_with(self):
+        book = register(
+            "COLLECTION B\nISSUED B 1 n.d. accrual [27.1]\n"
+            "ISSUED A 1-2 c.1962 accrual [27.1] shelved in bay 4\nISSUED\tA  03 1998-03-02\taccrual  [27.1]\n"
+        )
+        self.assertEqual(book.entries_for("A", "27.1"), [(1, 2, "c.1962"), (3, 3, "1998-03-02")])
+
+    def test_no_other_entry_does(self):
+        remarks = ["", "accrual", "accrual 27.1", "accrual [27.10]", "accrual [27.1],", "accrual [27.1", "Accrual [27.1]",
+                   "see accrual [27.1]", "accrual [] [27.1]"]
+        entries = "".join(f"ISSUED A 1 n.d. {remark}\n" for remark in remarks)
+        book = register(entries + "WITHDRAWN A 1 n.d. accrual [27.1]\n# ISSUED A 1 n.d. accrual [27.1]\n")
+        self.assertEqual(book.entries_for("A", "27.1"), [])
+        self.assertEqual(book.entries_for("A", None), [])
+
+    def test_an_accession_is_recorded_only_once(self):
+        book = register()
+        book.record("A", 1, 2, datetime.date(2026, 12, 31), "27.1")
+        for opened in [book, Register(FILE)]:
+            self.assertEqual(opened.entries_for("A", "27.1"), [(1, 2, "2026-12-31")])
+            self.assertRaisesRegex(RegisterError, "already has", opened.record, "A", 3, 4, accession="27.1")
+        self.assertEqual(FILE.read_text(), "COLLECTION A Papers of A\nISSUED A 1-2 2026-12-31 accrual [27.1]\n")
+
+
 class EditsDuringAWrite(unittest.TestCase):
     """A cataloguer takes no lock, so their line can arrive at any point."""
 
