@@ -15,7 +15,8 @@ pub type Accrual {
   pub readonly collection: Text,
   pub readonly title: Text,
   pub readonly boxes: Span,
-  pub readonly date: Date,  // as it is on the register's line
+  pub readonly date: Date,     // as it is on the register's line
+  pub readonly number: Text?,  // its accession number
 }
 
 // The highest box that issued.txt has for each collection, by its code.
@@ -57,10 +58,10 @@ fn look_up(register: Register, code: Str) -> Collection {
 }
 
 // Returns false if the register crashed.
-fn try_to_record(register: Register, code: Str, boxes: Span, date: Date) -> Bool {
+fn try_to_record(register: Register, code: Str, boxes: Span, date: Date, number: Str?) -> Bool {
   claim Registers.record.calls.size <= 1
 
-  tasks.isolated(() => register.record(code, boxes, date)) catch failure {
+  tasks.isolated(() => register.record(code, boxes, date, number)) catch failure {
     if failure is RegisterError(e) { fail Problem.register_error(e.message) }
     note_crash(code)
     return false
@@ -91,8 +92,10 @@ fn was_recorded(register: Register, code: Str, boxes: Span) -> Bool {
   latest == boxes.last
 }
 
-fn record(register: Register, code: Str, boxes: Span, date: Date) {
-  claim before Registers.record(_, _, _, sent) { sent == date }
+fn record(register: Register, code: Str, boxes: Span, date: Date, number: Str?) {
+  claim before Registers.record(_, _, _, sent_date, sent_number) {
+    sent_date == date and sent_number == number
+  }
 
   // It tries again only if the register has said that the last try left nothing behind.
   claim before Registers.record {
@@ -113,7 +116,9 @@ fn record(register: Register, code: Str, boxes: Span, date: Date) {
   }
 
   for _ in 0..max_tries {
-    if try_to_record(register, code, boxes, date) or was_recorded(register, code, boxes) { return }
+    if try_to_record(register, code, boxes, date, number) or was_recorded(register, code, boxes) {
+      return
+    }
   }
 
   fail Problem.keeps_crashing
@@ -199,6 +204,12 @@ pub fn accrue(register: Register, accession: Accession, last_boxes: LastBoxes) -
   if highest(collection.numbers.issued) < last_box { fail Problem.lost_box(last_box) }
   boxes = collection.numbers.next_boxes(accession.count) else fail Problem.out_of_numbers
   date = collection.as_of
-  record(register, accession.collection, boxes, date)
-  Accrual { collection: accession.collection, title: collection.title, boxes, date }
+  record(register, accession.collection, boxes, date, accession.number)
+  Accrual {
+    collection: accession.collection,
+    title: collection.title,
+    boxes,
+    date,
+    number: accession.number,
+  }
 }

@@ -5,8 +5,13 @@ import ./register { Registers, sample_date, sample_register }
 
 with Faults = FaultScript {}, Registers = CrashingRegisters {}
 
-pub fn sample_accrual(code: Str, first: BoxNumber, last: BoxNumber) -> Accrual {
-  Accrual { collection: code, title: "", boxes: span(first, last), date: sample_date }
+pub fn sample_accrual(
+  code: Str,
+  first: BoxNumber,
+  last: BoxNumber,
+  number: Str? = none,
+) -> Accrual {
+  Accrual { collection: code, title: "", boxes: span(first, last), date: sample_date, number }
 }
 
 fn accrue_with(faults: [Fault], register: Register, code: Str, count: numbering.BoxCount) -> Span {
@@ -67,7 +72,7 @@ test "numbers that were recorded but not confirmed aren't issued again" {
 
 test "somebody else's numbers aren't taken for this accrual's" {
   register = sample_register()
-  register.record("MS-12", span(41, 50), sample_date)
+  register.record("MS-12", span(41, 50), sample_date, none)
   expect was_recorded(register, "MS-12", span(41, each(45, 60))) fails :unconfirmed(_)
 }
 

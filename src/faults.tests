@@ -36,7 +36,8 @@ pub CrashingRegisters is Registers {
     with_next_fault(() => register.look_up(code))
   }
 
-  fn record(self, register: Register, code: Str, boxes: Span, date: Date) fails RegisterError {
-    with_next_fault(() => register.record(code, boxes, date))
+  fn record(self, register: Register, code: Str, boxes: Span, date: Date, number: Str?)
+      fails RegisterError {
+    with_next_fault(() => register.record(code, boxes, date, number))
   }
 }

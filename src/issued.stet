@@ -91,7 +91,8 @@ pub fn read(path: Path) -> LastBoxes {
 }
 
 fn line_for(accrual: Accrual) -> Text {
-  "ISSUED {accrual.collection} {accrual.boxes.first}-{accrual.boxes.last} {accrual.date} accrual\n"
+  remark = if accrual.number is some(number) { "accrual [{number}]" } else { "accrual" }
+  "ISSUED {accrual.collection} {accrual.boxes.first}-{accrual.boxes.last} {accrual.date} {remark}\n"
 }
 
 // The line is on the disk when this returns.

@@ -14,9 +14,10 @@ pub fn write(file: Path, accrual: Accrual) {
   claim before io.append_lines(path) { path == file }
   claim fails == io.append_lines failed _
 
+  ending = if accrual.number is some(accession) { "\t{accession}\n" } else { "\n" }
   var batch = ""
   for number in accrual.boxes.first..=accrual.boxes.last {
-    batch.add("{accrual.collection}\tBox {number}\t{accrual.title}\n")
+    batch.add("{accrual.collection}\tBox {number}\t{accrual.title}{ending}")
     if batch.size >= batch_bytes or number == accrual.boxes.last {
       io.append_lines(file, batch)
       batch.clear()

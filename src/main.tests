@@ -345,3 +345,23 @@ test "it says why if the register can't be opened" with scenarios {
     }
   })
 }
+
+test "an accession number goes into the register, issued.txt and the labels" with scenarios {
+  with_tool(() => {
+    expect run_queue("NEW-1 2 2027.014\nSOC-3 1 2027.014\nNEW-1 1\n") == CommandResult {
+      stdout: "line 1: NEW-1 boxes 1-2\nline 2: SOC-3 box 8\nline 3: NEW-1 box 3\n",
+    }
+
+    expect Registers.record.calls.map(call => call.args.number) == ["2027.014", "2027.014", none]
+    date = Registers.record.calls[0].args.date
+    expect read_file(issued_path)?.starts_with("ISSUED NEW-1 1-2 {date} accrual [2027.014]\n")
+      == true
+    expect read_file("labels") == """
+      NEW-1\tBox 1\tParish Magazines\t2027.014
+      NEW-1\tBox 2\tParish Magazines\t2027.014
+      SOC-3\tBox 8\tRecords of the Harbour Rowing Society\t2027.014
+      NEW-1\tBox 3\tParish Magazines
+
+      """
+  })
+}

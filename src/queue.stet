@@ -1,7 +1,8 @@
-// Reads the day's queue, which has a line such as `MS-12 40` for each accession.
+// Reads the day's queue, which has a line such as `MS-12 40 2027.014` for each accession.
 import ./numbering { BoxCount }
 
-pub data Accession { collection: Text, count: BoxCount }
+// Without an accession number, it's a new delivery every time that it's queued.
+pub data Accession { collection: Text, count: BoxCount, number: Text? = none }
 
 pub type Mistake =
   | not_utf8
@@ -10,6 +11,7 @@ pub type Mistake =
   | not_a_count
   | zero_boxes
   | over_limit(BoxCount)
+  | not_an_accession_number
 
 pub fn Mistake.message(self) -> Text {
   match self {
@@ -19,6 +21,9 @@ pub fn Mistake.message(self) -> Text {
     :not_a_count => "the box count has to be written in digits alone"
     :zero_boxes => "an accrual needs at least one box"
     :over_limit(limit) => "the box count is over the limit of {limit}, which --max-boxes can change"
+    :not_an_accession_number =>
+      "only an accession number, such as 2027.014, can follow the box count."
+        + " It has ASCII letters, digits and the marks . - /, with at least one digit and one mark"
   }
 }
 
@@ -64,30 +69,54 @@ pub fn entries(contents: [u8]) -> List<Entry> {
   found
 }
 
+fn is_mark(byte: u8) -> Bool { byte is '.' | '-' | '/' }
+
+fn is_accession_number(word: [u8]) -> Bool {
+  word.all(byte => byte.is_letter() or byte.is_digit() or is_mark(byte))
+    and word.any(byte => byte.is_digit())
+    and word.any(is_mark)
+}
+
+spec fn follows_the_pattern(word: [u8]) -> Bool {
+  (every byte in word { byte is 'a'..='z' | 'A'..='Z' | '0'..='9' | '.' | '-' | '/' })
+    and (any byte in word { byte is '0'..='9' })
+    and (any byte in word { byte is '.' | '-' | '/' })
+}
+
 spec fn asks_for_boxes(text: [u8], max_boxes: Int) -> Bool {
   text.utf8() is some(line)
     and not line.has('\r')
-    and line.words().list() is [_, digits]
+    and line.words().list() is [_, digits] | [_, digits, _]
+    and (if line.words().list() is [_, _, word] { follows_the_pattern(word) })
     and digits.parse_digits(10) is some(count)
     and 1 <= count <= max_boxes
 }
 
 pub fn Entry.accession(self, max_boxes: BoxCount) -> Accession {
-  // It's accepted just if it has a code and a count from 1 to the limit, and is read as written.
+  // It's accepted just if it has a code, a count from 1 to the limit and at most an accession
+  // number, and is read as written.
   claim succeeds == asks_for_boxes(@text, max_boxes)
   claim if succeeds {
     @text.utf8() is some(line)
-      and line.words().list() is [code, digits]
+      and line.words().list() is [code, digits, ..]
       and result.collection == code
       and digits.parse_digits(10) == result.count
+      and if line.words().list() is [_, _, word] {
+        result.number is some(number) and number == word
+      } else {
+        result.number is none
+      }
   }
 
   line = @text.utf8() else fail Mistake.not_utf8
   if line.has('\r') { fail Mistake.lone_return }
-  [collection, digits] = line.words().list() else fail Mistake.wrong_shape
+  words = line.words().list()
+  if words.size is not 2 | 3 { fail Mistake.wrong_shape }
+  digits = words[1]
   if not digits.bytes.all(byte => byte.is_digit()) { fail Mistake.not_a_count }
   number = digits.parse_digits(10) else fail Mistake.over_limit(max_boxes)
   if number > max_boxes { fail Mistake.over_limit(max_boxes) }
   count = BoxCount.of(number) else fail Mistake.zero_boxes
-  Accession { collection, count }
+  if words.size == 3 and not is_accession_number(words[2]) { fail Mistake.not_an_accession_number }
+  Accession { collection: words[0], count, number: words.get(2) }
 }

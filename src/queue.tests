@@ -22,10 +22,21 @@ test "an empty queue has no entries" { expect entries("").is_empty() }
 test "zero boxes are refused" { expect read(each("MS-12 0", "MS-12 000")) fails :zero_boxes }
 
 test "a line that can't be understood is refused" {
-  expect read(each("MS-12", "MS 12 40", "MS-12 4 0")) fails :wrong_shape
+  expect read(each("MS-12", "MS 12 40 2027.014", "MS-12 4 2027.014 gift")) fails :wrong_shape
+  expect read(each("MS 12 40", "MS-12 4 0")) fails :not_an_accession_number
   expect read(each("MS-12 -3", "MS-12 1.5", "MS-12 forty", "MS-12 1,000")) fails :not_a_count
   expect read("MS-12 9223372036854775808") fails :over_limit(_)
   expect read(concat(["MS-", [0xe9], " 1"])) fails :not_utf8
+}
+
+test "an accession number is read as it was written" {
+  number = each("2027.014", "A27/16", "a-1", "-0", "1.")
+  expect read("MS-12 40\t{number}") == Accession { collection: "MS-12", count: 40, number }
+}
+
+test "any other third word is refused" {
+  word = each("boxes", "000", "n.d.", "A27", "-", "2027_014", "[2027.014]", "é.1", "#1.2", "1.2,")
+  expect read("MS-12 40 {word}") fails :not_an_accession_number
 }
 
 test "any count is read as it was written" (count: BoxCount) {

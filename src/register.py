@@ -39,6 +39,6 @@ class Register:
             return None
         return Collection(found.title, Numbers(spans(found.issued), spans(found.withdrawn)), datetime.date.today())
 
-    def record(self, code: str, boxes: Span, date: datetime.date) -> None:
+    def record(self, code: str, boxes: Span, date: datetime.date, number: str | None) -> None:
         with reporting_errors():
-            self._register.record(code, boxes.first, boxes.last, date)
+            self._register.record(code, boxes.first, boxes.last, date, number)

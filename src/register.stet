@@ -22,6 +22,7 @@ pub port Registers {
     // Numbering from a highest number that's too low would use a withdrawn one again.
     guarded claim if succeeds and result is some(found) { found.numbers.is_consistent() }
 
-  // Fails unless the boxes come just after the collection's highest number.
-  Register.record(self, code: Str, boxes: Span, date: Date) keeps fails RegisterError
+  // Fails unless the boxes come just after the collection's highest number, and any accession
+  // number is new to it.
+  Register.record(self, code: Str, boxes: Span, date: Date, number: Str?) keeps fails RegisterError
 }

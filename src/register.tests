@@ -19,9 +19,9 @@ test "the register reports issued and withdrawn numbers" {
 
 test "numbers are recorded only once" {
   register = sample_register()
-  register.record("SOC-3", span(8, 9), sample_date)
+  register.record("SOC-3", span(8, 9), sample_date, none)
   expect register.look_up("SOC-3")?.numbers.issued == [span(1, 4), span(7, 9)]
-  expect register.record("SOC-3", span(8, 9), sample_date) fails RegisterError { .. }
+  expect register.record("SOC-3", span(8, 9), sample_date, none) fails RegisterError { .. }
 }
 
 test "a missing register can't be opened" {

@@ -288,7 +288,7 @@ class AtEveryStep(unittest.TestCase):
     ENTRIES = "ISSUED A 1-40 1998-03-02\nCOLLECTION B\nISSUED B 1-40 1998-03-02\n"
 
     def check(self, interruption):
-        for must_read_again in [False, True]:
+        for must_read_again, accession in itertools.product([False, True], [None, "27.1"]):
             for step in itertools.count():
                 book = register(self.ENTRIES)
                 book.collection("B")
@@ -296,7 +296,7 @@ class AtEveryStep(unittest.TestCase):
                     add_by_hand("ISSUED B 45 1999-01-01\n")
 
                 try:
-                    if not interrupt(lambda: book.record("A", 41, 42), step, interruption):
+                    if not interrupt(lambda: book.record("A", 41, 42, accession=accession), step, interruption):
                         break
                     was_written = True
                 except RegisterError:
@@ -304,11 +304,12 @@ class AtEveryStep(unittest.TestCase):
                 except MemoryError:
                     was_written = None
 
-                place = f"at step {step}, with must_read_again = {must_read_again}"
+                place = f"at step {step}, with must_read_again = {must_read_again} and accession = {accession}"
                 if was_written is not None:
                     self.assertEqual(FILE.read_text().count("ISSUED A 41-42 "), int(was_written), place)
                 for code in "AB":
                     self.assertEqual(book.collection(code), Register(FILE).collection(code), place)
+                self.assertEqual(book.entries_for("A", accession), Register(FILE).entries_for("A", accession), place)
             self.assertGreater(step, 30)
 
     def test_a_failure(self):
@@ -366,11 +367,11 @@ class Glue(unittest.TestCase):
         register()
         book, boxes = glue["Register"].open(".", FILE.name), mock.Mock(first=1, last=5)
         with failing_sync():
-            self.assertRaises(self.StetError, book.record, "A", boxes, datetime.date.today())
+            self.assertRaises(self.StetError, book.record, "A", boxes, datetime.date.today(), None)
 
         book.look_up("A")
         with failing_sync(), mock.patch("os.ftruncate", side_effect=OSError(errno.EROFS, "Read-only file system")):
-            self.assertRaises(OSError, book.record, "A", boxes, datetime.date.today())
+            self.assertRaises(OSError, book.record, "A", boxes, datetime.date.today(), None)
         self.assertIn("ISSUED A 1-5 ", FILE.read_text())
 
 
