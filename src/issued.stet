@@ -1,16 +1,16 @@
 // The command's own record of what it has issued, which outlasts an older copy of the register.
 // Each accrual has the same line here as it has there.
 import io
-import ./accruals { Accrual, LastBoxes }
-import ./numbering { BoxNumber }
+import ./accruals { Accrual }
+import ./ledger { Entry, Ledger }
+import ./numbering { Span }
 
 // Its name inside the register's folder.
 pub const file_name = "issued.txt"
 
 pub data Unreadable { line_numbers: List<Int> }
 
-data Entry { collection: Text, last_box: BoxNumber }
-type Line = skipped | entry(Entry) | unreadable
+type Line = skipped | entry(code: Text, Entry) | unreadable
 
 // Lines, words, boxes and dates are read as legacy/accession_register.py reads them.
 const line_ends = ascii_set("\r\n")
@@ -21,7 +21,13 @@ fn is_date(word: [u8]) -> Bool {
   shape == "0000-00-00".bytes or shape == "c.0000".bytes or shape == "n.d.".bytes
 }
 
-fn parse_entry(words: [[u8]]) -> Entry? {
+fn parse_accession_number(words: [[u8]]) -> Text? {
+  [_, _, _, _, first, second, ..] = words else return none
+  if first != "accrual".bytes { return none }
+  (try second.strip_prefix("[")?.strip_suffix("]")).utf8()
+}
+
+fn parse_entry(words: [[u8]]) -> Line? {
   [kind, code, boxes, date, ..] = words else return none
   if kind != "ISSUED".bytes or not is_date(date) { return none }
 
@@ -29,13 +35,14 @@ fn parse_entry(words: [[u8]]) -> Entry? {
   first = try from.parse_digits(10)
   last = try (to else from).parse_digits(10)
   if first > last { return none }
-  Entry { collection: code.utf8() else Text.from_latin1(code), last_box: last }
+  entry = Entry { boxes: Span { first, last }, number: parse_accession_number(words) }
+  :entry(code.utf8() else Text.from_latin1(code), entry)
 }
 
 fn parse_line(text: [u8]) -> Line {
   words = text.split_in(spaces).filter(word => not word.is_empty())
   if words.is_empty() or words[0].starts_with("#") { return :skipped }
-  :entry(parse_entry(words) else return :unreadable)
+  parse_entry(words) else :unreadable
 }
 
 fn parse(contents: [u8]) -> List<Line> {
@@ -43,32 +50,28 @@ fn parse(contents: [u8]) -> List<Line> {
   text.split_in(line_ends).map(parse_line)
 }
 
-fn last_boxes(lines: [Line]) -> LastBoxes {
+fn ledger_of(lines: [Line]) -> Ledger {
   // No line is passed over for being unreadable.
   claim fails == any line in lines { line is :unreadable }
 
-  // Each collection's number is the highest on its lines, whatever their order.
+  // Each collection has the entries that are on its lines, and no others.
   claim if succeeds {
     every line in lines {
-      if line is :entry(entry) { entry.last_box <= (result.get(entry.collection) else 0) }
+      if line is :entry(code, entry) { result.entries_of(code).has(entry) }
     }
   }
 
   claim if succeeds {
-    every code, number in result {
-      any line in lines {
-        line is :entry(entry) and entry.collection == code and entry.last_box == number
-      }
+    every code: Text {
+      every entry in result.entries_of(code) { lines.has(:entry(code, entry)) }
     }
   }
 
-  var found: LastBoxes = Map(), line_numbers = List<Int>()
+  var found = Ledger(), line_numbers = List<Int>()
   for at, line in lines {
     match line {
       :skipped => {}
-      :entry(entry) => if entry.last_box > (found.get(entry.collection) else 0) {
-        found[entry.collection] = entry.last_box
-      }
+      :entry(code, entry) => found.note(code, entry)
       :unreadable => line_numbers.push(at + 1)
     }
   }
@@ -77,17 +80,17 @@ fn last_boxes(lines: [Line]) -> LastBoxes {
   found
 }
 
-pub fn read(path: Path) -> LastBoxes {
+pub fn read(path: Path) -> Ledger {
   // Only a file that's missing counts as empty.
   claim if succeeds {
-    (io.read(path) failed io.Error { reason: :missing, .. } and result.is_empty())
+    (io.read(path) failed io.Error { reason: :missing, .. } and identical(result, Ledger()))
       or (any io.read(from) returned contents {
-        from == path and identical(result, last_boxes(parse(contents)))
+        from == path and identical(result, ledger_of(parse(contents)))
       })
   }
 
-  contents = io.read(path) catch io.Error { reason: :missing, .. } { return Map() }
-  last_boxes(parse(contents))
+  contents = io.read(path) catch io.Error { reason: :missing, .. } { return Ledger() }
+  ledger_of(parse(contents))
 }
 
 fn line_for(accrual: Accrual) -> Text {

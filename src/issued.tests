@@ -1,6 +1,6 @@
 import system { FakeDisk }
-import ./accruals { sample_accrual }
-import ./numbering { Span }
+import ./accruals { LastBoxes, sample_accrual }
+import ./numbering { span }
 
 with Fs, Disk, FileInfo, FileControl = FakeDisk.new()
 
@@ -9,10 +9,10 @@ const added = "ISSUED MS-12 41-80 2026-12-31 accrual\n"
 
 fn add_sample() { add("issued.txt", sample_accrual("MS-12", 41, 80)) }
 
-fn read_contents(contents: [u8]) -> LastBoxes { last_boxes(parse(contents)) }
+fn read_contents(contents: [u8]) -> LastBoxes { ledger_of(parse(contents)).last_boxes }
 
 test "a missing file is empty, but one that can't be read isn't" {
-  expect read("issued.txt").is_empty()
+  expect read("issued.txt").last_boxes.is_empty()
   io.make_folders("issued.txt")
   expect read("issued.txt") fails io.Error { reason: :is_folder, .. }
 }
@@ -58,9 +58,31 @@ test "any other line is named, even one that has no line ending" {
   expect read_contents("{line}\n{earlier}\n{line}") fails Unreadable { line_numbers: [1, 3] }
 }
 
+test "a line belongs to the accession that its remark begins with" {
+  remark = each("accrual [27.1]", "accrual\t [27.1] shelved in bay 4")
+  expect ledger_of(parse("ISSUED A 3-4 n.d. {remark}")).entries_of("A")
+    == [Entry { boxes: span(3, 4), number: "27.1" }]
+}
+
+test "any other line belongs to none" {
+  remark = each(
+    "",
+    "accrual",
+    "accrual 27.1",
+    "accrual [27.1],",
+    "accrual [27.1",
+    "Accrual [27.1]",
+    "see accrual [27.1]",
+  )
+  expect ledger_of(parse("ISSUED A 3-4 n.d. {remark}")).entries_of("A")
+    == [Entry { boxes: span(3, 4), number: none }]
+}
+
 test "any accrual's line reads back" (boxes: Span) {
-  add("issued.txt", sample_accrual("Zürich-1", boxes.first, boxes.last))
-  expect (read("issued.txt").get("Zürich-1") else 0) == boxes.last
+  number: Text? = each(none, "A27/16")
+  add("issued.txt", sample_accrual("Zürich-1", boxes.first, boxes.last, number))
+  expect (read("issued.txt").last_boxes.get("Zürich-1") else 0) == boxes.last
+  expect read("issued.txt").entries_of("Zürich-1") == [Entry { boxes, number }]
 }
 
 // A failure that can't be undone leaves what a kill at that point would.
@@ -71,10 +93,10 @@ test "wherever a write is cut short, the file can still be read and added to" {
   add_sample() catch _ {}
   (Fs.free_bytes, Fs.failing_changes) = (1000, [])
 
-  found = read("issued.txt")
+  found = read("issued.txt").last_boxes
   expect found.get("SOC-3") == 8 and found.get("MS-12") is none | some(80)
   add("issued.txt", sample_accrual("MS-12", 81, 81))
-  expect read("issued.txt") == Map.of_pairs([("SOC-3", 8), ("MS-12", 81)])
+  expect read("issued.txt").last_boxes == Map.of_pairs([("SOC-3", 8), ("MS-12", 81)])
 }
 
 test "a line is added to a new file, and outlasts a power cut" {

@@ -6,6 +6,7 @@ import reopen
 import ./accruals { Accrual, LastBoxes }
 import ./issued
 import ./labels
+import ./ledger { Ledger }
 import ./numbering { BoxCount }
 import ./queue { Entry }
 import ./register { Register, Registers }
@@ -120,7 +121,7 @@ fn report_left(line_numbers: [Int]) -> u8 {
 fn work_through(
   register: Register,
   entries: [Entry],
-  issued_before: LastBoxes,
+  issued_before: Ledger,
   issued_file: Path,
   labels_file: Path,
   max_boxes: BoxCount,
@@ -190,13 +191,13 @@ fn work_through(
 
   // Nor with a number that an earlier run put in issued.txt.
   claim before labels.write(_, accrual) {
-    accrual.boxes.first > (issued_before.get(accrual.collection) else 0)
+    accrual.boxes.first > (issued_before.last_boxes.get(accrual.collection) else 0)
   }
 
   // The register is only held to those numbers, and to boxes that this run has labelled.
   claim before try_entry(_, _, last_boxes) {
     every code, number in last_boxes {
-      issued_before.get(code) == number or any labels.write(_, accrual) returned _ {
+      issued_before.last_boxes.get(code) == number or any labels.write(_, accrual) returned _ {
         accrual.collection == code and accrual.boxes.last == number
       }
     }
@@ -221,15 +222,17 @@ fn work_through(
     }
   }
 
-  var lines_left = List<Int>(), last_boxes = copy issued_before
+  var lines_left = List<Int>(), kept = copy issued_before
   for entry in entries {
     invariant every labels.write(_, earlier) returned _ {
-      earlier.boxes.last <= (last_boxes.get(earlier.collection) else 0)
+      earlier.boxes.last <= (kept.last_boxes.get(earlier.collection) else 0)
     }
 
-    invariant every code, number in issued_before { number <= (last_boxes.get(code) else 0) }
+    invariant every code, number in issued_before.last_boxes {
+      number <= (kept.last_boxes.get(code) else 0)
+    }
 
-    accrual = try_entry(register, entry, last_boxes, max_boxes) else {
+    accrual = try_entry(register, entry, kept.last_boxes, max_boxes) else {
       lines_left.push(entry.line_number)
       continue
     }
@@ -243,7 +246,7 @@ fn work_through(
       return report(:stopped, "stopped after recording {done}, whose labels are incomplete: {e}")
     }
 
-    last_boxes[accrual.collection] = accrual.boxes.last
+    kept.note(accrual.collection, ledger.Entry { boxes: accrual.boxes, number: accrual.number })
     io.write_stdout("{done}\n") catch e {
       return report(:stopped, "stopped after {done}, as the report couldn't be written: {e}")
     }
@@ -288,7 +291,8 @@ fn run(options: Options) -> u8 {
   // register answers.
   claim before issued.read(file) { file == options.issued_file() and io.lock returned _ }
   claim before labels.write(_, accrual) {
-    last issued.read returned kept and accrual.boxes.first > (kept.get(accrual.collection) else 0)
+    last issued.read returned kept
+      and accrual.boxes.first > (kept.last_boxes.get(accrual.collection) else 0)
   }
 
   claim before labels.prepare { labels_would_spoil_an_input(options) returned false }

@@ -1,0 +1,17 @@
+// What issued.txt says, as it was read and as this run has added to it.
+import ./accruals { LastBoxes }
+import ./numbering { Span }
+
+// `number` is the accession number that the line's remark begins with.
+pub data Entry { boxes: Span, number: Text? }
+
+pub type Ledger { pub readonly last_boxes: LastBoxes, entries: Map<Text, List<Entry>> }
+
+pub fn Ledger.new() -> Ledger { Ledger { last_boxes: Map(), entries: Map() } }
+
+pub fn Ledger.entries_of(self, code: Str) -> [Entry] { @entries.get(code) else [] }
+
+pub fn Ledger.note(edit self, code: Str, take entry: Entry) {
+  if entry.boxes.last > (@last_boxes.get(code) else 0) { @last_boxes[code] = entry.boxes.last }
+  @entries.get_or_insert(code, []).push(entry)
+}
