@@ -38,14 +38,16 @@ fn note_crash(code: Str) {
   io.print_error("accrue: the register failed on {code}. Carrying on.")
 }
 
-fn look_up(register: Register, code: Str) -> Collection {
+fn look_up(register: Register, code: Str, number: Str?) -> Collection {
   claim if succeeds { result.numbers.is_consistent() }
   claim if succeeds {
-    any Registers.look_up(_, asked) returned answer { asked == code and answer == result }
+    any Registers.look_up(_, asked, sought) returned answer {
+      asked == code and sought == number and answer == result
+    }
   }
 
   for _ in 0..max_tries {
-    found = tasks.isolated(() => register.look_up(code)) catch failure {
+    found = tasks.isolated(() => register.look_up(code, number)) catch failure {
       if failure is RegisterError(e) { fail Problem.register_error(e.message) }
       note_crash(code)
       continue
@@ -71,7 +73,7 @@ fn try_to_record(register: Register, code: Str, boxes: Span, date: Date, number:
 }
 
 // A crash may come before or after the entry is written, and only the register can say which.
-fn was_recorded(register: Register, code: Str, boxes: Span) -> Bool {
+fn was_recorded(register: Register, code: Str, boxes: Span, number: Str?) -> Bool {
   claim if succeeds {
     last look_up(_, code) returned found
       and highest(found.numbers.issued) == if result { boxes.last } else { boxes.first - 1 }
@@ -81,15 +83,18 @@ fn was_recorded(register: Register, code: Str, boxes: Span) -> Bool {
   claim if fails {
     look_up(_, code) failed _ or any look_up(_, asked) returned found {
       asked == code
-        and highest(found.numbers.issued) != boxes.last
+        and (highest(found.numbers.issued) != boxes.last
+          or (number is not none and not found.entries.any(entry => entry.boxes == boxes)))
         and highest(found.numbers.issued) != boxes.first - 1
     }
   }
 
-  collection = look_up(register, code) catch _ { fail Problem.unconfirmed(boxes) }
+  collection = look_up(register, code, number) catch _ { fail Problem.unconfirmed(boxes) }
   latest = highest(collection.numbers.issued)
-  if latest != boxes.last and latest != boxes.first - 1 { fail Problem.unconfirmed(boxes) }
-  latest == boxes.last
+  if latest == boxes.first - 1 { return false }
+  is_its_own = number is none or collection.entries.any(entry => entry.boxes == boxes)
+  if latest != boxes.last or not is_its_own { fail Problem.unconfirmed(boxes) }
+  true
 }
 
 fn record(register: Register, code: Str, boxes: Span, date: Date, number: Str?) {
@@ -116,7 +121,8 @@ fn record(register: Register, code: Str, boxes: Span, date: Date, number: Str?) 
   }
 
   for _ in 0..max_tries {
-    if try_to_record(register, code, boxes, date, number) or was_recorded(register, code, boxes) {
+    if try_to_record(register, code, boxes, date, number)
+        or was_recorded(register, code, boxes, number) {
       return
     }
   }
@@ -196,7 +202,7 @@ pub fn accrue(register: Register, accession: Accession, last_boxes: LastBoxes) -
   }
 
   last_box = last_boxes.get(accession.collection) else 0
-  collection = look_up(register, accession.collection) catch :unknown_collection {
+  collection = look_up(register, accession.collection, accession.number) catch :unknown_collection {
     if last_box > 0 { fail Problem.lost_box(last_box) }
     fail Problem.unknown_collection
   }

@@ -21,7 +21,7 @@ fn accrue_with(faults: [Fault], register: Register, code: Str, count: numbering.
 
 fn highest_issued(register: Register, code: Str) -> Int {
   Faults.upcoming = []
-  collection = register.look_up(code) else panic("the sample has this collection")
+  collection = register.look_up(code, none) else panic("the sample has this collection")
   collection.numbers.issued.last()?.last else 0
 }
 
@@ -73,7 +73,8 @@ test "numbers that were recorded but not confirmed aren't issued again" {
 test "somebody else's numbers aren't taken for this accrual's" {
   register = sample_register()
   register.record("MS-12", span(41, 50), sample_date, none)
-  expect was_recorded(register, "MS-12", span(41, each(45, 60))) fails :unconfirmed(_)
+  expect was_recorded(register, "MS-12", span(41, each(45, 60)), none) fails :unconfirmed(_)
+  expect was_recorded(register, "MS-12", span(41, 50), "27.1") fails :unconfirmed(_)
 }
 
 test "a register that can't be written is reported, and not tried again" {

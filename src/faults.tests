@@ -32,8 +32,8 @@ pub data CrashingRegisters {}
 pub CrashingRegisters is Registers {
   forward open
 
-  fn look_up(self, register: Register, code: Str) -> Collection? fails RegisterError {
-    with_next_fault(() => register.look_up(code))
+  fn look_up(self, register: Register, code: Str, number: Str?) -> Collection? fails RegisterError {
+    with_next_fault(() => register.look_up(code, number))
   }
 
   fn record(self, register: Register, code: Str, boxes: Span, date: Date, number: Str?)

@@ -12,6 +12,10 @@ pub Span is Shown {
   }
 }
 
+pub fn Span.overlaps(self, other: Span) -> Bool {
+  max(@first, other.first) <= min(@last, other.last)
+}
+
 // What the register says about one collection. A withdrawn number still counts as issued.
 pub data Numbers { issued: List<Span>, withdrawn: List<Span> }
 

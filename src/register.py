@@ -6,7 +6,7 @@ import datetime
 import os
 
 import accession_register
-from stet import Collection, Numbers, RegisterError, Span
+from stet import Collection, Entry, Numbers, RegisterError, Span
 
 
 @contextlib.contextmanager
@@ -32,12 +32,14 @@ class Register:
         with reporting_errors():
             return Register(os.path.join(folder, name))
 
-    def look_up(self, code: str) -> Collection | None:
+    def look_up(self, code: str, number: str | None) -> Collection | None:
         with reporting_errors():
             found = self._register.collection(code)
         if found is None:
             return None
-        return Collection(found.title, Numbers(spans(found.issued), spans(found.withdrawn)), datetime.date.today())
+        numbers = Numbers(spans(found.issued), spans(found.withdrawn))
+        entries = [Entry(Span(first, last), date) for first, last, date in self._register.entries_for(code, number)]
+        return Collection(found.title, numbers, datetime.date.today(), entries)
 
     def record(self, code: str, boxes: Span, date: datetime.date, number: str | None) -> None:
         with reporting_errors():

@@ -7,8 +7,15 @@ import ./numbering { Numbers, Span }
 // The register's name inside its folder.
 pub const file_name = "register.txt"
 
-// `as_of` is the day of the answer, in the register's local time.
-pub data Collection { title: Text, numbers: Numbers, as_of: Date }
+// One of an accession's ISSUED lines. Its date is as written, such as c.1962.
+pub data Entry { boxes: Span, date: Text }
+
+pub data Collection {
+  title: Text,
+  numbers: Numbers,
+  as_of: Date,                // the day of the answer, in the register's local time
+  entries: List<Entry> = [],  // those of the accession number that was asked about
+}
 
 // The register didn't do what it was asked, and its file is as it was.
 pub data RegisterError { message: Text }
@@ -18,7 +25,7 @@ pub foreign type Register
 pub port Registers {
   Register.open(folder: grants.Writable, name: Str) -> Register fails RegisterError
 
-  Register.look_up(self, code: Str) readonly -> Collection? fails RegisterError
+  Register.look_up(self, code: Str, number: Str?) readonly -> Collection? fails RegisterError
     // Numbering from a highest number that's too low would use a withdrawn one again.
     guarded claim if succeeds and result is some(found) { found.numbers.is_consistent() }
 

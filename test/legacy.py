@@ -369,7 +369,7 @@ class Glue(unittest.TestCase):
         with failing_sync():
             self.assertRaises(self.StetError, book.record, "A", boxes, datetime.date.today(), None)
 
-        book.look_up("A")
+        book.look_up("A", None)
         with failing_sync(), mock.patch("os.ftruncate", side_effect=OSError(errno.EROFS, "Read-only file system")):
             self.assertRaises(OSError, book.record, "A", boxes, datetime.date.today(), None)
         self.assertIn("ISSUED A 1-5 ", FILE.read_text())
