@@ -6,18 +6,24 @@
 import io
 import tasks
 import time { Date }
+import ./ledger { Ledger }
 import ./numbering { BoxNumber, Span, highest }
 import ./queue { Accession }
 import ./register { Collection, Register, RegisterError, Registers }
+import ./repeats { Disagreement }
 
 // Only this module can make one, so nothing else can get labels.
 pub type Accrual {
   pub readonly collection: Text,
   pub readonly title: Text,
   pub readonly boxes: Span,
-  pub readonly date: Date,     // as it is on the register's line
-  pub readonly number: Text?,  // its accession number
+  pub readonly date: Text,                  // as it is on the register's line
+  pub readonly number: Text?,               // its accession number
+  pub readonly withdrawn: List<Span> = [],  // A new accrual has none of these among its boxes.
+  pub readonly is_repeat: Bool = false,     // The register had it already.
 }
+
+pub fn Accrual.boxes_to_label(self) -> List<Span> { @boxes.without(@withdrawn) }
 
 // The highest box that issued.txt has for each collection, by its code.
 pub type LastBoxes = Map<Text, BoxNumber>
@@ -27,6 +33,8 @@ pub type Problem =
   | unknown_collection
   | out_of_numbers
   | lost_box(BoxNumber)  // issued.txt has it, but the register's highest number is now lower.
+  | disagreement(Disagreement)
+  | other_count(Span)  // The accession has these boxes already.
   | register_error(Text)
   | keeps_crashing
   | unconfirmed(Span)  // It crashed while recording these, and can't say whether it has.
@@ -57,6 +65,43 @@ fn look_up(register: Register, code: Str, number: Str?) -> Collection {
   }
 
   fail Problem.keeps_crashing
+}
+
+// Fails if the register is behind issued.txt, which holds up all of the collection's entries.
+fn look_up_in_full(register: Register, accession: Accession, last_boxes: LastBoxes) -> Collection {
+  last_box = last_boxes.get(accession.collection) else 0
+  collection = look_up(register, accession.collection, accession.number) catch :unknown_collection {
+    if last_box > 0 { fail Problem.lost_box(last_box) }
+    fail Problem.unknown_collection
+  }
+
+  if highest(collection.numbers.issued) < last_box { fail Problem.lost_box(last_box) }
+  collection
+}
+
+// Returns the accrual that the register already has for this accession, or none if it's new.
+pub fn find(register: Register, accession: Accession, kept: Ledger) -> Accrual? {
+  number = try accession.number
+  collection = look_up_in_full(register, accession, kept.last_boxes)
+  issued = kept.entries_of(accession.collection)
+  agreed = repeats.agreed_entry(number, collection.entries, issued) catch disagreement {
+    fail Problem.disagreement(disagreement)
+  }
+
+  entry = try agreed
+  if entry.boxes.last - entry.boxes.first != accession.count - 1 {
+    fail Problem.other_count(entry.boxes)
+  }
+
+  Accrual {
+    collection: accession.collection,
+    title: collection.title,
+    boxes: entry.boxes,
+    date: entry.date,
+    number,
+    withdrawn: collection.numbers.withdrawn,
+    is_repeat: true,
+  }
 }
 
 // Returns false if the register crashed.
@@ -193,7 +238,7 @@ pub fn accrue(register: Register, accession: Accession, last_boxes: LastBoxes) -
   // The boxes that get labels are the ones that were recorded.
   claim if succeeds {
     result.collection == accession.collection and any record(_, code, boxes, date) returned _ {
-      code == result.collection and boxes == result.boxes and date == result.date
+      code == result.collection and boxes == result.boxes and "{date}" == result.date
     }
   }
 
@@ -201,13 +246,7 @@ pub fn accrue(register: Register, accession: Accession, last_boxes: LastBoxes) -
     result.boxes.first > (last_boxes.get(result.collection) else 0)
   }
 
-  last_box = last_boxes.get(accession.collection) else 0
-  collection = look_up(register, accession.collection, accession.number) catch :unknown_collection {
-    if last_box > 0 { fail Problem.lost_box(last_box) }
-    fail Problem.unknown_collection
-  }
-
-  if highest(collection.numbers.issued) < last_box { fail Problem.lost_box(last_box) }
+  collection = look_up_in_full(register, accession, last_boxes)
   boxes = collection.numbers.next_boxes(accession.count) else fail Problem.out_of_numbers
   date = collection.as_of
   record(register, accession.collection, boxes, date, accession.number)
@@ -215,7 +254,7 @@ pub fn accrue(register: Register, accession: Accession, last_boxes: LastBoxes) -
     collection: accession.collection,
     title: collection.title,
     boxes,
-    date,
+    date: "{date}",
     number: accession.number,
   }
 }

@@ -11,7 +11,7 @@ pub fn sample_accrual(
   last: BoxNumber,
   number: Str? = none,
 ) -> Accrual {
-  Accrual { collection: code, title: "", boxes: span(first, last), date: sample_date, number }
+  Accrual { collection: code, title: "", boxes: span(first, last), date: "{sample_date}", number }
 }
 
 fn accrue_with(faults: [Fault], register: Register, code: Str, count: numbering.BoxCount) -> Span {
@@ -40,7 +40,8 @@ test "an accrual keeps the date that it was recorded with, though midnight passe
   numbers = numbering.Numbers { issued: [span(1, 40)], withdrawn: [] }
   Registers.look_up.answer_next(Collection { title: "Mayor", numbers, as_of: sample_date })
   Faults.upcoming = [:works, each(Fault.crashes_before, :crashes_after)]
-  expect accrue(register, Accession { collection: "MS-12", count: 1 }, Map()).date == sample_date
+  expect accrue(register, Accession { collection: "MS-12", count: 1 }, Map()).date
+    == "{sample_date}"
   expect Registers.record called
   expect Registers.record.calls.all(call => call.args.date == sample_date)
 }

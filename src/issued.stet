@@ -98,6 +98,9 @@ fn line_for(accrual: Accrual) -> Text {
   "ISSUED {accrual.collection} {accrual.boxes.first}-{accrual.boxes.last} {accrual.date} {remark}\n"
 }
 
+// A run that was killed may have left its last line where a power cut could still undo it.
+pub fn sync(path: Path) { io.sync(path) }
+
 // The line is on the disk when this returns.
 pub fn add(path: Path, accrual: Accrual) {
   claim if succeeds { io.File.write_at returned _ }

@@ -1,4 +1,5 @@
-// Adds a line for each new box to the labels file, which may still hold unprinted ones.
+// Adds a line to the labels file for each box that isn't withdrawn. It may still hold unprinted
+// ones.
 import io
 import ./accruals { Accrual }
 
@@ -16,11 +17,15 @@ pub fn write(file: Path, accrual: Accrual) {
 
   ending = if accrual.number is some(accession) { "\t{accession}\n" } else { "\n" }
   var batch = ""
-  for number in accrual.boxes.first..=accrual.boxes.last {
-    batch.add("{accrual.collection}\tBox {number}\t{accrual.title}{ending}")
-    if batch.size >= batch_bytes or number == accrual.boxes.last {
-      io.append_lines(file, batch)
-      batch.clear()
+  for boxes in accrual.boxes_to_label() {
+    for number in boxes.first..=boxes.last {
+      batch.add("{accrual.collection}\tBox {number}\t{accrual.title}{ending}")
+      if batch.size >= batch_bytes {
+        io.append_lines(file, batch)
+        batch.clear()
+      }
     }
   }
+
+  if not batch.is_empty() { io.append_lines(file, batch) }
 }

@@ -1,5 +1,5 @@
 // What issued.txt says, as it was read and as this run has added to it.
-import ./accruals { LastBoxes }
+import ./accruals { Accrual, LastBoxes }
 import ./numbering { Span }
 
 // `number` is the accession number that the line's remark begins with.
@@ -14,4 +14,12 @@ pub fn Ledger.entries_of(self, code: Str) -> [Entry] { @entries.get(code) else [
 pub fn Ledger.note(edit self, code: Str, take entry: Entry) {
   if entry.boxes.last > (@last_boxes.get(code) else 0) { @last_boxes[code] = entry.boxes.last }
   @entries.get_or_insert(code, []).push(entry)
+}
+
+pub fn Ledger.has(self, accrual: Accrual) -> Bool {
+  accrual.is_repeat and @entries_of(accrual.collection).has(entry_for(accrual))
+}
+
+pub fn entry_for(accrual: Accrual) -> Entry {
+  Entry { boxes: accrual.boxes, number: accrual.number }
 }

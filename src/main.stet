@@ -3,19 +3,21 @@ import cli
 import grants
 import io
 import reopen
-import ./accruals { Accrual, LastBoxes }
+import ./accruals { Accrual }
 import ./issued
 import ./labels
 import ./ledger { Ledger }
 import ./numbering { BoxCount }
 import ./queue { Entry }
 import ./register { Register, Registers }
+import ./repeats { Disagreement }
 
 // The claims on `accrue` cover everything that's recorded.
 claim never uses Registers.record except [accruals.accrue]
 
 // The claims on `work_through` cover every accrual and every label, and it runs at most once.
 claim never uses accruals.accrue except [try_entry]
+claim never uses accruals.find except [try_entry]
 claim never uses try_entry except [work_through]
 claim never uses issued.add except [work_through]
 claim never uses labels.write except [work_through]
@@ -50,6 +52,19 @@ fn report(exit: Exit, message: Str) -> u8 {
   exit.code
 }
 
+fn describe_disagreement(disagreement: Disagreement, code: Str) -> Text {
+  match disagreement {
+    :only_in_issued(boxes) =>
+      "{issued.file_name} has this accession, as {code} {boxes}, and the register doesn't"
+    :two_sets(one, other) =>
+      "two lines, in the register or {issued.file_name}, give this accession different boxes: "
+        + "{code} {one} and {other}"
+    :shared(own, other) =>
+      "this accession has {code} {own}, but {issued.file_name} has {other} on a line that isn't "
+        + "this accession's"
+  }
+}
+
 fn describe(problem: accruals.Problem, code: Str) -> Text {
   match problem {
     :unknown_collection => "refused: there's no collection {code}"
@@ -57,6 +72,8 @@ fn describe(problem: accruals.Problem, code: Str) -> Text {
     :lost_box(number) =>
       "not recorded: the register has lost {code} box {number}. Was an older copy saved over it?"
         + " See {issued.file_name} for the lines to copy back."
+    :disagreement(disagreement) => "not recorded: {describe_disagreement(disagreement, code)}"
+    :other_count(boxes) => "refused: this accession already has {code} {boxes}, a different count"
     :register_error(message) => "not recorded: {message}"
     :keeps_crashing => "not recorded: the register keeps failing on {code}"
     :unconfirmed(boxes) =>
@@ -65,16 +82,11 @@ fn describe(problem: accruals.Problem, code: Str) -> Text {
 }
 
 // Returns none if the entry wasn't done, after saying why.
-fn try_entry(
-  register: Register,
-  entry: Entry,
-  last_boxes: LastBoxes,
-  max_boxes: BoxCount,
-) -> Accrual? {
+fn try_entry(register: Register, entry: Entry, kept: Ledger, max_boxes: BoxCount) -> Accrual? {
   // It's sent to `accrue` once, as it was read, unless it can't be read or is over the limit.
   claim accruals.accrue.calls.size <= 1
   claim before accruals.accrue(_, accession, given) {
-    Entry.accession(entry, max_boxes) returned accession and given == last_boxes
+    Entry.accession(entry, max_boxes) returned accession and given == kept.last_boxes
   }
 
   claim Entry.accession(entry, max_boxes) failed _ or accruals.accrue called
@@ -83,7 +95,7 @@ fn try_entry(
   claim every accruals.accrue returned accrual { result == accrual }
   claim if result is some(accrual) {
     accruals.accrue returned accrual
-      and accrual.boxes.first > (last_boxes.get(accrual.collection) else 0)
+      and accrual.boxes.first > (kept.last_boxes.get(accrual.collection) else 0)
   }
 
   // Otherwise the reason is printed, with the entry's line number.
@@ -100,7 +112,10 @@ fn try_entry(
     return none
   }
 
-  accruals.accrue(register, accession, last_boxes) catch problem {
+  {
+    accruals.find(register, accession, kept)
+      else accruals.accrue(register, accession, kept.last_boxes)
+  } catch problem {
     io.print_error("line {entry.line_number}: {describe(problem, accession.collection)}")
     return none
   }
@@ -108,6 +123,12 @@ fn try_entry(
 
 fn summary(entry: Entry, accrual: Accrual) -> Text {
   "line {entry.line_number}: {accrual.collection} {accrual.boxes}"
+}
+
+fn done_line(entry: Entry, accrual: Accrual) -> Text {
+  if not accrual.is_repeat { return "{summary(entry, accrual)}\n" }
+  count = accrual.boxes_to_label().sum(boxes => boxes.last - boxes.first + 1)
+  "{summary(entry, accrual)}, labels written: {count}\n"
 }
 
 // Running the whole queue again would give the finished entries a second set of numbers.
@@ -126,7 +147,7 @@ fn work_through(
   labels_file: Path,
   max_boxes: BoxCount,
 ) -> u8 {
-  claim never uses files except [Registers, issued.add, labels.write]
+  claim never uses files except [Registers, issued.add, issued.sync, labels.write]
 
   // Each entry is tried once, in order. Only a file or a report that can't be written stops that.
   claim before try_entry(_, entry, _, limit) {
@@ -195,8 +216,8 @@ fn work_through(
   }
 
   // The register is only held to those numbers, and to boxes that this run has labelled.
-  claim before try_entry(_, _, last_boxes) {
-    every code, number in last_boxes {
+  claim before try_entry(_, _, given) {
+    every code, number in given.last_boxes {
       issued_before.last_boxes.get(code) == number or any labels.write(_, accrual) returned _ {
         accrual.collection == code and accrual.boxes.last == number
       }
@@ -232,22 +253,29 @@ fn work_through(
       number <= (kept.last_boxes.get(code) else 0)
     }
 
-    accrual = try_entry(register, entry, kept.last_boxes, max_boxes) else {
+    accrual = try_entry(register, entry, kept, max_boxes) else {
       lines_left.push(entry.line_number)
       continue
     }
 
     done = summary(entry, accrual)
-    issued.add(issued_file, accrual) catch e {
-      return report(:stopped, "stopped after recording {done}, which has no labels: {e}")
+    stopped = if accrual.is_repeat { "stopped while finishing" } else { "stopped after recording" }
+    {
+      if kept.has(accrual) {
+        issued.sync(issued_file)
+      } else {
+        issued.add(issued_file, accrual)
+        kept.note(accrual.collection, ledger.entry_for(accrual))
+      }
+    } catch e {
+      return report(:stopped, "{stopped} {done}, which has no labels: {e}")
     }
 
     labels.write(labels_file, accrual) catch e {
-      return report(:stopped, "stopped after recording {done}, whose labels are incomplete: {e}")
+      return report(:stopped, "{stopped} {done}, whose labels are incomplete: {e}")
     }
 
-    kept.note(accrual.collection, ledger.Entry { boxes: accrual.boxes, number: accrual.number })
-    io.write_stdout("{done}\n") catch e {
+    io.write_stdout(done_line(entry, accrual)) catch e {
       return report(:stopped, "stopped after {done}, as the report couldn't be written: {e}")
     }
   }

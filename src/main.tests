@@ -5,7 +5,7 @@ import server/scenarios {
 }
 import sim
 import ./faults { CrashingRegisters, Fault, FaultScript, Faults }
-import ./numbering { Numbers, span }
+import ./numbering { BoxNumber, Numbers, Span, span }
 import ./register { Collection, RegisterError, Registers, sample_date }
 
 with Faults = FaultScript {}, Registers = CrashingRegisters {}
@@ -363,5 +363,96 @@ test "an accession number goes into the register, issued.txt and the labels" wit
       NEW-1\tBox 3\tParish Magazines
 
       """
+  })
+}
+
+// Has the register answer the next look-ups as if it had these lines for the accession.
+fn answer_with(times: Int, take entries: List<register.Entry>, take withdrawn: List<Span> = []) {
+  numbers = Numbers { issued: [span(1, 50)], withdrawn }
+  for _ in 0..times {
+    Registers.look_up.answer_next(Collection {
+      title: "Mayor",
+      numbers,
+      as_of: sample_date,
+      entries,
+    })
+  }
+}
+
+fn by_hand(first: BoxNumber, last: BoxNumber) -> register.Entry {
+  register.Entry { boxes: span(first, last), date: "c.1962" }
+}
+
+test "an accession that was entered by hand is finished, but for its withdrawn boxes"
+    with scenarios {
+  with_tool(() => {
+    answer_with(1, [by_hand(41, 45)], [span(39, 41), span(43, 44)])
+    expect run_queue("MS-12 5 1962/4")
+      == CommandResult { stdout: "line 1: MS-12 boxes 41-45, labels written: 2\n" }
+    expect Registers.record never called
+    expect read_file(issued_path) == "ISSUED MS-12 41-45 c.1962 accrual [1962/4]\n"
+    expect read_file("labels") == "MS-12\tBox 42\tMayor\t1962/4\nMS-12\tBox 45\tMayor\t1962/4\n"
+  })
+}
+
+test "an accession that wasn't confirmed is finished when it's queued again" with scenarios {
+  sim.allow_panics(3)
+  with_tool(() => {
+    Faults.upcoming = [:works, :works, :crashes_after, :crashes_before, :crashes_before]
+    result = run_queue("MS-12 5 27.1\nMS-12 1\nMS-12 5 27.1")
+    expect result.stdout == "line 2: MS-12 box 46\nline 3: MS-12 boxes 41-45, labels written: 5\n"
+    expect issued_lines() == ["ISSUED MS-12 46-46", "ISSUED MS-12 41-45"]
+  })
+}
+
+test "an accession whose labels couldn't be written is finished by the next run" with scenarios {
+  with_tool(() => {
+    write_file("labels", "")
+    write_file("queue", "MS-12 9 27.1")
+    main_host().edit_disk(disk => { disk.free_bytes = 100 })
+    expect run_command(arguments).exit_code == 3
+    expect run_command(arguments).stderr.starts_with(
+      "accrue: stopped while finishing line 1: MS-12 boxes 41-49, whose labels are incomplete: "
+    )
+
+    main_host().edit_disk(disk => { disk.free_bytes = 10_000 })
+    expect run_command(arguments).stdout == "line 1: MS-12 boxes 41-49, labels written: 9\n"
+    expect issued_lines() == ["ISSUED MS-12 41-49"] and read_file("labels")?.lines().size == 9
+  })
+}
+
+test "a repeat is left, with the reason, if its count or the records disagree" with scenarios {
+  with_tool(() => {
+    before = "ISSUED MS-12 41-43 n.d. accrual [27.1]\nISSUED SOC-3 9 n.d. accrual [27.1]\n"
+    write_file(issued_path, before)
+    answer_with(1, [by_hand(41, 43)])
+    answer_with(1, [])
+    answer_with(1, [by_hand(41, 44)])
+    answer_with(1, [by_hand(43, 44)])
+    text = "MS-12 4 27.1\nMS-12 3 27.1\nMS-12 4 27.1\nMS-12 2 27.2\nSOC-3 1 27.1\nMS-12 5 27.1\n"
+    result = run_queue(text, "--max-boxes 4")
+    expect result.exit_code == 1 and result.stdout == ""
+    expect result.stderr.lines().first_items(6) == [
+      "line 1: refused: this accession already has MS-12 boxes 41-43, a different count",
+      "line 2: not recorded: issued.txt has this accession, as MS-12 boxes 41-43, and the register doesn't",
+      "line 3: not recorded: two lines, in the register or issued.txt, give this accession different "
+        + "boxes: MS-12 boxes 41-44 and boxes 41-43",
+      "line 4: not recorded: this accession has MS-12 boxes 43-44, but issued.txt has boxes 41-43 on a "
+        + "line that isn't this accession's",
+      lost(5, "SOC-3 box 9"),
+      "line 6: refused: the box count is over the limit of 4, which --max-boxes can change",
+    ]
+
+    expect Registers.record never called
+    expect read_file(issued_path) == before and read_file("labels") == ""
+  })
+}
+
+test "an accession can't take boxes that this run has labelled for another" with scenarios {
+  with_tool(() => {
+    answer_with(2, [by_hand(41, 43)])
+    result = run_queue("MS-12 3 27.1\nMS-12 3 27.2")
+    expect result.stdout == "line 1: MS-12 boxes 41-43, labels written: 3\n"
+    expect result.stderr.contains("on a line that isn't this accession's")
   })
 }

@@ -16,6 +16,20 @@ pub fn Span.overlaps(self, other: Span) -> Bool {
   max(@first, other.first) <= min(@last, other.last)
 }
 
+// Returns the runs of this span's numbers that none of the others has, in order.
+pub fn Span.without(self, others: [Span]) -> List<Span> {
+  var left = List<Span>(), next = @first
+  for other in others.sorted_by(span => span.first) {
+    if other.last < next or other.first > @last { continue }
+    if other.first > next { left.push(Span { first: next, last: other.first - 1 }) }
+    if other.last >= @last { return left }
+    next = other.last + 1
+  }
+
+  left.push(Span { first: next, last: @last })
+  left
+}
+
 // What the register says about one collection. A withdrawn number still counts as issued.
 pub data Numbers { issued: List<Span>, withdrawn: List<Span> }
 

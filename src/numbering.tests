@@ -24,5 +24,12 @@ test "a withdrawn number can't be above the highest that was issued" {
   expect not Numbers { issued: [span(1, 5)], withdrawn: [span(6, 6)] }.is_consistent()
 }
 
+test "a span is cut around others, in any order" {
+  others = [span(9, 20), span(4, 5), span(0, 1), span(5, 6), span(30, 40)]
+  expect span(1, 10).without(others) == [span(2, 3), span(7, 8)]
+  expect span(1, 10).without([]) == [span(1, 10)]
+  expect span(1, 10).without([span(1, Int.max_value())]) == []
+}
+
 expect "{span(7, 7)}" == "box 7"
 expect "{span(7, 9)}" == "boxes 7-9"
