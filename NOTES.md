@@ -14,7 +14,7 @@ None.
 6. What the cataloguers wrote in the register is never changed.
 7. While issued.txt is left alone, no box number is labelled for two different accruals, whatever is
    saved over the register. Only finishing or reprinting an accession labels a number again.
-8. A kill or a full disk never leaves issued.txt or finished.txt so that it stops later runs.
+8. A kill or a full disk never leaves issued.txt or progress.txt so that it stops later runs.
 9. A line that asks for more boxes than the limit changes nothing.
 10. However often a queue is run, crashes or is killed, no accession number gets a second set of
     boxes in its collection.
@@ -47,12 +47,12 @@ None.
   holds up its collection, whether the records disagree, and then its count.
 - When an accession is finished, the line that issued.txt lacked gets the register's date, but none
   of the remark after the accession number.
-- An accession is already done if finished.txt has each of its boxes that isn't withdrawn, whatever
+- An accession is already done if progress.txt has each of its boxes that isn't withdrawn, whatever
   issued.txt lacks. So taking back a withdrawal can make it unfinished again. One whose boxes are all
   withdrawn is finished once, with no labels.
-- An accession that's recorded afresh, after its numbers were freed, loses what finished.txt had for
+- An accession that's recorded afresh, after its numbers were freed, loses what progress.txt had for
   it first. If that can't be written, it isn't recorded.
-- A line of finished.txt that can't be understood is skipped, so its labels may be written again. If
+- A line of progress.txt that can't be understood is skipped, so its labels may be written again. If
   the file itself can't be read, the run doesn't start.
 - A reprint that's killed leaves a finished accession finished.
 - If the register can't be reopened after a crash, entries aren't recorded until it can be. It's
@@ -62,12 +62,12 @@ None.
 - An accrual is dated today, in local time. There's a warning if the entry before it is dated later.
 - Runs on one register wait for each other. An edit by hand during a run is read before the next
   entry, unless it leaves the file's size and time as they were.
-- issued.txt and finished.txt are read once, when a run's turn comes, so a later edit of either
+- issued.txt and progress.txt are read once, when a run's turn comes, so a later edit of either
   counts from the next run.
 - An entry for a collection that's only in issued.txt is reported as lost, and not as unknown.
 - issued.txt takes only `ISSUED` lines, with boxes and a date as in the register and no number above
   2^63 - 1. Any other, even a `WITHDRAWN` line, is one that can't be read.
-- The labels file can't be the queue, the register, issued.txt or finished.txt. It's created even if
+- The labels file can't be the queue, the register, issued.txt or progress.txt. It's created even if
   every entry is refused. A link to one of the last two is refused even if that file is missing, and
   leaves it there, empty.
 - A missing register is never started afresh, though a mistyped `--register` leaves an empty folder.

@@ -14,6 +14,10 @@ pub fn sample_accrual(
   Accrual { collection: code, title: "", boxes: span(first, last), date: "{sample_date}", number }
 }
 
+pub fn sample_repeat(take withdrawn: List<Span>) -> Accrual {
+  Accrual { ..sample_accrual("MS-12", 41, 80, "27.1"), withdrawn, is_repeat: true }
+}
+
 fn accrue_with(faults: [Fault], register: Register, code: Str, count: numbering.BoxCount) -> Span {
   Faults.upcoming = copy faults
   accrue(register, Accession { collection: code, count }, Map()).boxes

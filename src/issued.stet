@@ -3,7 +3,7 @@
 import io
 import ./accruals { Accrual }
 import ./ledger { Entry, Ledger }
-import ./numbering { Span }
+import ./numbering { parse_span }
 
 // Its name inside the register's folder.
 pub const file_name = "issued.txt"
@@ -31,11 +31,7 @@ fn parse_entry(words: [[u8]]) -> Line? {
   [kind, code, boxes, date, ..] = words else return none
   if kind != "ISSUED".bytes or not is_date(date) { return none }
 
-  (from, to) = boxes.cut('-')
-  first = try from.parse_digits(10)
-  last = try (to else from).parse_digits(10)
-  if first > last { return none }
-  entry = Entry { boxes: Span { first, last }, number: parse_accession_number(words) }
+  entry = Entry { boxes: try parse_span(boxes), number: parse_accession_number(words) }
   :entry(code.utf8() else Text.from_latin1(code), entry)
 }
 

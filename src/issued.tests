@@ -1,6 +1,6 @@
 import system { FakeDisk }
 import ./accruals { LastBoxes, sample_accrual }
-import ./numbering { span }
+import ./numbering { Span, span }
 
 with Fs, Disk, FileInfo, FileControl = FakeDisk.new()
 

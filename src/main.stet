@@ -8,6 +8,7 @@ import ./issued
 import ./labels
 import ./ledger { Ledger }
 import ./numbering { BoxCount }
+import ./progress { Progress }
 import ./queue { Entry }
 import ./register { Register, Registers }
 import ./repeats { Disagreement }
@@ -20,14 +21,15 @@ claim never uses accruals.accrue except [try_entry]
 claim never uses accruals.find except [try_entry]
 claim never uses try_entry except [work_through]
 claim never uses issued.add except [work_through]
+claim never uses Progress.finish except [work_through]
 claim never uses labels.write except [work_through]
 claim before work_through { work_through never called }
 
 // Numbers the boxes of each accession in the queue, records them and writes their labels.
 data Options {
-  queue: cli.File,             // has a line such as "MS-12 40 2027.014" for each accession
-  register: cli.File,          // the folder that has register.txt, where issued.txt is kept too
-  labels: cli.File,            // gets a line added for each new box
+  queue: cli.File,  // has a line such as "MS-12 40 2027.014" for each accession
+  register: cli.File,  // the folder that has register.txt, where the command keeps its records too
+  labels: cli.File,  // gets a line added for each new box
   max_boxes: BoxCount = 1000,  // refuse a line that asks for more boxes than this
 }
 
@@ -125,7 +127,8 @@ fn summary(entry: Entry, accrual: Accrual) -> Text {
   "line {entry.line_number}: {accrual.collection} {accrual.boxes}"
 }
 
-fn done_line(entry: Entry, accrual: Accrual) -> Text {
+fn done_line(entry: Entry, accrual: Accrual, is_already_done: Bool) -> Text {
+  if is_already_done { return "{summary(entry, accrual)}, already done\n" }
   if not accrual.is_repeat { return "{summary(entry, accrual)}\n" }
   count = accrual.boxes_to_label().sum(boxes => boxes.last - boxes.first + 1)
   "{summary(entry, accrual)}, labels written: {count}\n"
@@ -139,6 +142,13 @@ fn report_left(line_numbers: [Int]) -> u8 {
   report(:some_left, "every line is done except {lines}. Don't queue the others again.")
 }
 
+// issued.txt has the accrual's line on the disk when this returns.
+fn keep(edit kept: Ledger, issued_file: Path, accrual: Accrual) {
+  if kept.has(accrual) { return issued.sync(issued_file) }
+  issued.add(issued_file, accrual)
+  kept.note(accrual.collection, ledger.entry_for(accrual))
+}
+
 fn work_through(
   register: Register,
   entries: [Entry],
@@ -146,8 +156,9 @@ fn work_through(
   issued_file: Path,
   labels_file: Path,
   max_boxes: BoxCount,
+  edit noted: Progress,
 ) -> u8 {
-  claim never uses files except [Registers, issued.add, issued.sync, labels.write]
+  claim never uses files except [Registers, issued.add, issued.sync, labels.write, Progress.finish]
 
   // Each entry is tried once, in order. Only a file or a report that can't be written stops that.
   claim before try_entry(_, entry, _, limit) {
@@ -259,23 +270,28 @@ fn work_through(
     }
 
     done = summary(entry, accrual)
-    stopped = if accrual.is_repeat { "stopped while finishing" } else { "stopped after recording" }
-    {
-      if kept.has(accrual) {
-        issued.sync(issued_file)
+    is_already_done = accrual.is_repeat and noted.is_finished(accrual)
+    if not is_already_done {
+      stopped = if accrual.is_repeat {
+        "stopped while finishing"
       } else {
-        issued.add(issued_file, accrual)
-        kept.note(accrual.collection, ledger.entry_for(accrual))
+        "stopped after recording"
       }
-    } catch e {
-      return report(:stopped, "{stopped} {done}, which has no labels: {e}")
+
+      keep(edit kept, issued_file, accrual) catch e {
+        return report(:stopped, "{stopped} {done}, which has no labels: {e}")
+      }
+
+      labels.write(labels_file, accrual) catch e {
+        return report(:stopped, "{stopped} {done}, whose labels are incomplete: {e}")
+      }
+
+      noted.finish(accrual) catch e {
+        return report(:stopped, "{stopped} {done}, whose labels are written but not noted: {e}")
+      }
     }
 
-    labels.write(labels_file, accrual) catch e {
-      return report(:stopped, "{stopped} {done}, whose labels are incomplete: {e}")
-    }
-
-    io.write_stdout(done_line(entry, accrual)) catch e {
+    io.write_stdout(done_line(entry, accrual, is_already_done)) catch e {
       return report(:stopped, "stopped after {done}, as the report couldn't be written: {e}")
     }
   }
@@ -285,15 +301,22 @@ fn work_through(
 
 fn Options.issued_file(self) -> Path { "{@register.path()}/{issued.file_name}" }
 
+fn Options.progress_file(self) -> Path { "{@register.path()}/{progress.file_name}" }
+
 fn labels_would_spoil_an_input(options: Options) -> Bool {
   io.is_same_file(options.labels.path(), options.queue.path())
     or io.is_same_file(options.labels.path(), "{options.register.path()}/{register.file_name}")
     or io.is_same_file(options.labels.path(), options.issued_file())
     or io.is_within(options.labels.path(), options.issued_file())  // It may not exist yet.
+    or io.is_same_file(options.labels.path(), options.progress_file())
+    or io.is_within(options.labels.path(), options.progress_file())
 }
 
 fn refuse_labels() -> u8 {
-  report(:not_started, "--labels can't be the queue, the register or {issued.file_name}")
+  report(
+    :not_started,
+    "--labels can't be the queue, the register, {issued.file_name} or {progress.file_name}",
+  )
 }
 
 fn run(options: Options) -> u8 {
@@ -343,6 +366,7 @@ fn run(options: Options) -> u8 {
   // another run's boxes could then be mistaken for this one's.
   _lock = io.lock("{options.register.path()}/")
   issued_before = issued.read(options.issued_file())
+  var noted = progress.read(options.progress_file())
   folder = grants.writable(options.register.path())
   opened = reopen.after_crash(() => Register.open(folder, register.file_name))
   labels.prepare(options.labels.path())
@@ -357,6 +381,7 @@ fn run(options: Options) -> u8 {
     options.issued_file(),
     options.labels.path(),
     options.max_boxes,
+    edit noted,
   )
 }
 

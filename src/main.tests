@@ -12,6 +12,7 @@ with Faults = FaultScript {}, Registers = CrashingRegisters {}
 
 const arguments = "queue --register testdata/archive --labels labels"
 const issued_path = "testdata/archive/issued.txt"
+const progress_path = "testdata/archive/progress.txt"
 
 fn with_tool(scene: fn()) {
   scenarios.run(main, autostart: false, files: [("testdata/archive/register.txt", "")], scene)
@@ -142,11 +143,12 @@ test "it doesn't start if a line of issued.txt can't be read" with scenarios {
   })
 }
 
-test "it doesn't start if issued.txt can't be read" with scenarios {
+test "it doesn't start if issued.txt or progress.txt can't be read" with scenarios {
   with_tool(() => {
-    write_file("{issued_path}/inside", "")
+    name = each("issued.txt", "progress.txt")
+    write_file("testdata/archive/{name}/inside", "")
     result = run_queue("SOC-3 1")
-    expect result.exit_code == 2 and result.stderr.contains("issued.txt")
+    expect result.exit_code == 2 and result.stderr.contains(name)
     expect Registers.record never called
   })
 }
@@ -185,19 +187,20 @@ test "nothing is recorded if the labels have nowhere safe to go" with scenarios 
   })
 }
 
-test "the labels can't go to issued.txt, whether or not it exists" with scenarios {
+test "the labels can't go to issued.txt or progress.txt, whether or not it exists" with scenarios {
   with_tool(() => {
     write_file("queue", "MS-12 1")
-    if each(false, true) { write_file(issued_path, "# kept by accrue\n") }
-    before = read_file(issued_path)
-    file = each(issued_path, "./testdata/archive/../archive/issued.txt")
+    path = each(issued_path, progress_path)
+    if each(false, true) { write_file(path, "# kept by accrue\n") }
+    before = read_file(path)
+    file = each(path, "./testdata/archive/../../{path}")
     expect run_command("queue --register testdata/archive --labels {file}") == CommandResult {
       exit_code: 2,
-      stderr: "accrue: --labels can't be the queue, the register or issued.txt\n",
+      stderr: "accrue: --labels can't be the queue, the register, issued.txt or progress.txt\n",
     }
 
     expect Registers.record never called
-    expect read_file(issued_path) == before
+    expect read_file(path) == before
   })
 }
 
@@ -454,5 +457,38 @@ test "an accession can't take boxes that this run has labelled for another" with
     result = run_queue("MS-12 3 27.1\nMS-12 3 27.2")
     expect result.stdout == "line 1: MS-12 boxes 41-43, labels written: 3\n"
     expect result.stderr.contains("on a line that isn't this accession's")
+  })
+}
+
+test "a finished accession is already done, in the same queue or a later one" with scenarios {
+  with_tool(() => {
+    expect run_queue("MS-12 40 2027.014\nMS-12 40 2027.014\nMS-12 1 2027.14") == CommandResult {
+      stdout: "line 1: MS-12 boxes 41-80\nline 2: MS-12 boxes 41-80, already done\nline 3: MS-12 box 81\n",
+    }
+
+    expect read_file("labels")?.lines().size == 41
+    write_file("labels", "")
+    before = (read_file(issued_path), read_file(progress_path))
+    expect run_queue("MS-12 1 2027.14")
+      == CommandResult { stdout: "line 1: MS-12 box 81, already done\n" }
+    expect Registers.record.calls.size == 2
+    expect read_file("labels") == ""
+      and (read_file(issued_path), read_file(progress_path)) == before
+  })
+}
+
+test "wherever the disk fills up, the next run finishes the accession" with scenarios {
+  with_tool(() => {
+    write_file("queue", "NEW-1 2 27.1")
+    main_host().edit_disk(disk => { disk.free_bytes = each(0..20) * 10 })
+    first = run_command(arguments)
+    main_host().edit_disk(disk => { disk.free_bytes = 10_000 })
+    second = run_command(arguments)
+    expect second.exit_code == 0 and second.stdout.starts_with("line 1: NEW-1 boxes 1-2")
+    expect second.stdout.contains("already done") == (first.exit_code == 0)
+    expect issued_lines() == ["ISSUED NEW-1 1-2"]
+    expect read_file("labels")
+        ?.ends_with("NEW-1\tBox 1\tParish Magazines\t27.1\nNEW-1\tBox 2\tParish Magazines\t27.1\n")
+      == true
   })
 }

@@ -12,6 +12,15 @@ pub Span is Shown {
   }
 }
 
+// Reads 41-80, or 41 alone.
+pub fn parse_span(word: [u8]) -> Span? {
+  (from, to) = word.cut('-')
+  first = try from.parse_digits(10)
+  last = try (to else from).parse_digits(10)
+  if first > last { return none }
+  Span { first, last }
+}
+
 pub fn Span.overlaps(self, other: Span) -> Bool {
   max(@first, other.first) <= min(@last, other.last)
 }

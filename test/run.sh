@@ -31,18 +31,22 @@ test ! -s labels
 
 printf 'MS-12 2\n' > queue
 
-# The labels can't reach issued.txt by a link, in either direction, even one that leads nowhere yet.
+# The labels can't reach the command's records by a link, in either direction, even one that leads
+# nowhere yet.
 refuses_labels() {
   expect_exit 2 "$PROGRAM" queue --register archive --labels "$1"
   expect_text err "--labels can't be"
   cmp before archive/register.txt
-  test ! -s archive/issued.txt
-  rm -f "$1" archive/issued.txt
+  test ! -s "archive/$name"
+  rm -f "$1" "archive/$name"
 }
-ln -s archive folder; refuses_labels folder/issued.txt
-ln -s archive/issued.txt link; refuses_labels link
-ln -s new archive/issued.txt; refuses_labels archive/new
-touch archive/issued.txt; ln archive/issued.txt link; refuses_labels link
+ln -s archive folder
+for name in issued.txt progress.txt; do
+  refuses_labels "folder/$name"
+  ln -s "archive/$name" link; refuses_labels link
+  ln -s new "archive/$name"; refuses_labels archive/new
+  touch "archive/$name"; ln "archive/$name" link; refuses_labels link
+done
 
 expect_exit 0 "$PROGRAM" queue --register archive --labels labels
 expect_text out 'line 1: MS-12 boxes 41-42'
