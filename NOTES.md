@@ -37,8 +37,10 @@ None.
   It's then left there, and handled like a crash while recording.
 - If the command itself is killed, the accrual after the last one that it printed may be in the
   register without all of its labels. Its numbers stay used. If its entry was cut short before the
-  end of the date, that's an entry that can't be read, which a cataloguer has to mend. An entry with
-  an accession number is never left in part, except as a comment, `#SSUED ...`, that uses no numbers.
+  end of the date, that's an entry that can't be read, which a cataloguer has to mend.
+- An accession that was started and isn't in either file is held up while the register has a line
+  for just its boxes whose remark is missing, or is only the start of `accrual [2027.014]`, unless
+  issued.txt has those boxes. A kill may have cut its line short, so a cataloguer has to settle it.
 - An accrual that's stopped or killed before it's in issued.txt has no labels, and its numbers stay
   used in the register. All or part of its line may be left in issued.txt as a comment, `#SSUED ...`.
 - Labels can be written again only for an accrual that has an accession number. Queueing any other
@@ -50,8 +52,9 @@ None.
 - An accession is already done if progress.txt has each of its boxes that isn't withdrawn, whatever
   issued.txt lacks. So taking back a withdrawal can make it unfinished again. One whose boxes are all
   withdrawn is finished once, with no labels.
-- An accession that's recorded afresh, after its numbers were freed, loses what progress.txt had for
-  it first. If that can't be written, it isn't recorded.
+- An accession isn't recorded unless progress.txt can first say that it's started. That cancels any
+  labels that it had before its numbers were freed.
+- If an accession's labels are written but progress.txt can't say so, the run stops with exit 3.
 - A line of progress.txt that can't be understood is skipped, so its labels may be written again. If
   the file itself can't be read, the run doesn't start.
 - A reprint that's killed leaves a finished accession finished.

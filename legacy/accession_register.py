@@ -121,6 +121,14 @@ class Register:
         """Returns (first, last, date) for each entry of an accession, as collection() last read the file."""
         return [(*_span(line), line.words[3]) for line in self._accessions.get((code, accession), [])]
 
+    def may_be_cut_short(self, code, first, last, accession):
+        """Says whether an entry is what a kill could leave of the one that record() writes for these boxes."""
+        return any(
+            line.words[:3] == ["ISSUED", code, f"{first}-{last}"]
+            and f"accrual [{accession}".startswith(" ".join(line.words[4:]))
+            for line in self._entries[code]
+        )
+
     def record(self, code, first, last, today=None, accession=None):
         """Issues the boxes from first to last. They're on the disk when this returns."""
         collection = self.collection(code)

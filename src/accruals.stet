@@ -8,6 +8,7 @@ import tasks
 import time { Date }
 import ./ledger { Ledger }
 import ./numbering { BoxNumber, Span, highest }
+import ./progress { Progress }
 import ./queue { Accession }
 import ./register { Collection, Register, RegisterError, Registers }
 import ./repeats { Disagreement }
@@ -34,7 +35,9 @@ pub type Problem =
   | out_of_numbers
   | lost_box(BoxNumber)  // issued.txt has it, but the register's highest number is now lower.
   | disagreement(Disagreement)
-  | other_count(Span)  // The accession has these boxes already.
+  | other_count(Span)              // The accession has these boxes already.
+  | cut_short(Span, number: Text)  // The register's line for these boxes may be this accession's.
+  | progress_error(Text)
   | register_error(Text)
   | keeps_crashing
   | unconfirmed(Span)  // It crashed while recording these, and can't say whether it has.
@@ -46,7 +49,7 @@ fn note_crash(code: Str) {
   io.print_error("accrue: the register failed on {code}. Carrying on.")
 }
 
-fn look_up(register: Register, code: Str, number: Str?) -> Collection {
+fn look_up(register: Register, code: Str, number: Str?, started: Span? = none) -> Collection {
   claim if succeeds { result.numbers.is_consistent() }
   claim if succeeds {
     any Registers.look_up(_, asked, sought) returned answer {
@@ -55,7 +58,7 @@ fn look_up(register: Register, code: Str, number: Str?) -> Collection {
   }
 
   for _ in 0..max_tries {
-    found = tasks.isolated(() => register.look_up(code, number)) catch failure {
+    found = tasks.isolated(() => register.look_up(code, number, started)) catch failure {
       if failure is RegisterError(e) { fail Problem.register_error(e.message) }
       note_crash(code)
       continue
@@ -68,9 +71,16 @@ fn look_up(register: Register, code: Str, number: Str?) -> Collection {
 }
 
 // Fails if the register is behind issued.txt, which holds up all of the collection's entries.
-fn look_up_in_full(register: Register, accession: Accession, last_boxes: LastBoxes) -> Collection {
+fn look_up_in_full(
+  register: Register,
+  accession: Accession,
+  last_boxes: LastBoxes,
+  started: Span? = none,
+) -> Collection {
   last_box = last_boxes.get(accession.collection) else 0
-  collection = look_up(register, accession.collection, accession.number) catch :unknown_collection {
+  collection = look_up(
+    register, accession.collection, accession.number, started,
+  ) catch :unknown_collection {
     if last_box > 0 { fail Problem.lost_box(last_box) }
     fail Problem.unknown_collection
   }
@@ -80,12 +90,21 @@ fn look_up_in_full(register: Register, accession: Accession, last_boxes: LastBox
 }
 
 // Returns the accrual that the register already has for this accession, or none if it's new.
-pub fn find(register: Register, accession: Accession, kept: Ledger) -> Accrual? {
+pub fn find(register: Register, accession: Accession, kept: Ledger, noted: Progress) -> Accrual? {
   number = try accession.number
-  collection = look_up_in_full(register, accession, kept.last_boxes)
+  started = noted.started_boxes(accession.collection, number)
+  collection = look_up_in_full(register, accession, kept.last_boxes, started)
   issued = kept.entries_of(accession.collection)
   agreed = repeats.agreed_entry(number, collection.entries, issued) catch disagreement {
     fail Problem.disagreement(disagreement)
+  }
+
+  // A kill can leave the register with an accession's boxes but not its number. If issued.txt has
+  // those boxes, though, they went to a later accrual.
+  if collection.is_cut_short
+      and started is some(boxes)
+      and not issued.any(line => line.boxes == boxes) {
+    fail Problem.cut_short(boxes, number)
   }
 
   entry = try agreed
@@ -175,7 +194,12 @@ fn record(register: Register, code: Str, boxes: Span, date: Date, number: Str?) 
   fail Problem.keeps_crashing
 }
 
-pub fn accrue(register: Register, accession: Accession, last_boxes: LastBoxes) -> Accrual {
+pub fn accrue(
+  register: Register,
+  accession: Accession,
+  last_boxes: LastBoxes,
+  edit noted: Progress,
+) -> Accrual {
   // The register is only asked to record this many boxes, just after the highest that it reported.
   claim before Registers.record(_, code, boxes) {
     code == accession.collection
@@ -248,6 +272,10 @@ pub fn accrue(register: Register, accession: Accession, last_boxes: LastBoxes) -
 
   collection = look_up_in_full(register, accession, last_boxes)
   boxes = collection.numbers.next_boxes(accession.count) else fail Problem.out_of_numbers
+  if accession.number is some(number) {
+    noted.start(accession.collection, number, boxes) catch e { fail Problem.progress_error("{e}") }
+  }
+
   date = collection.as_of
   record(register, accession.collection, boxes, date, accession.number)
   Accrual {

@@ -1,9 +1,11 @@
 import sim
+import system { FakeDisk }
 import ./faults { CrashingRegisters, Fault, FaultScript, Faults }
 import ./numbering { span }
 import ./register { Registers, sample_date, sample_register }
 
 with Faults = FaultScript {}, Registers = CrashingRegisters {}
+with Fs, Disk, FileInfo, FileControl = FakeDisk.new()
 
 pub fn sample_accrual(
   code: Str,
@@ -18,14 +20,19 @@ pub fn sample_repeat(take withdrawn: List<Span>) -> Accrual {
   Accrual { ..sample_accrual("MS-12", 41, 80, "27.1"), withdrawn, is_repeat: true }
 }
 
+fn accrue_afresh(register: Register, code: Str, count: numbering.BoxCount) -> Accrual {
+  var noted = progress.read("progress.txt") catch e { panic("{e}") }
+  accrue(register, Accession { collection: code, count }, Map(), edit noted)
+}
+
 fn accrue_with(faults: [Fault], register: Register, code: Str, count: numbering.BoxCount) -> Span {
   Faults.upcoming = copy faults
-  accrue(register, Accession { collection: code, count }, Map()).boxes
+  accrue_afresh(register, code, count).boxes
 }
 
 fn highest_issued(register: Register, code: Str) -> Int {
   Faults.upcoming = []
-  collection = register.look_up(code, none) else panic("the sample has this collection")
+  collection = register.look_up(code, none, none) else panic("the sample has this collection")
   collection.numbers.issued.last()?.last else 0
 }
 
@@ -44,8 +51,7 @@ test "an accrual keeps the date that it was recorded with, though midnight passe
   numbers = numbering.Numbers { issued: [span(1, 40)], withdrawn: [] }
   Registers.look_up.answer_next(Collection { title: "Mayor", numbers, as_of: sample_date })
   Faults.upcoming = [:works, each(Fault.crashes_before, :crashes_after)]
-  expect accrue(register, Accession { collection: "MS-12", count: 1 }, Map()).date
-    == "{sample_date}"
+  expect accrue_afresh(register, "MS-12", 1).date == "{sample_date}"
   expect Registers.record called
   expect Registers.record.calls.all(call => call.args.date == sample_date)
 }

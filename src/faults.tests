@@ -32,8 +32,9 @@ pub data CrashingRegisters {}
 pub CrashingRegisters is Registers {
   forward open
 
-  fn look_up(self, register: Register, code: Str, number: Str?) -> Collection? fails RegisterError {
-    with_next_fault(() => register.look_up(code, number))
+  fn look_up(self, register: Register, code: Str, number: Str?, started: Span?) -> Collection?
+      fails RegisterError {
+    with_next_fault(() => register.look_up(code, number, started))
   }
 
   fn record(self, register: Register, code: Str, boxes: Span, date: Date, number: Str?)

@@ -76,7 +76,9 @@ fn describe(problem: accruals.Problem, code: Str) -> Text {
         + " See {issued.file_name} for the lines to copy back."
     :disagreement(disagreement) => "not recorded: {describe_disagreement(disagreement, code)}"
     :other_count(boxes) => "refused: this accession already has {code} {boxes}, a different count"
-    :register_error(message) => "not recorded: {message}"
+    :cut_short(boxes, number) => "not recorded: the register's line for {code} {boxes} may be this accession's, cut short. If so,"
+      + " make its remark \"accrual [{number}]\". If not, give it another remark."
+    :progress_error(message) | :register_error(message) => "not recorded: {message}"
     :keeps_crashing => "not recorded: the register keeps failing on {code}"
     :unconfirmed(boxes) =>
       "not confirmed, and not labelled: look for {code} {boxes} in the register before trying again"
@@ -84,7 +86,13 @@ fn describe(problem: accruals.Problem, code: Str) -> Text {
 }
 
 // Returns none if the entry wasn't done, after saying why.
-fn try_entry(register: Register, entry: Entry, kept: Ledger, max_boxes: BoxCount) -> Accrual? {
+fn try_entry(
+  register: Register,
+  entry: Entry,
+  kept: Ledger,
+  max_boxes: BoxCount,
+  edit noted: Progress,
+) -> Accrual? {
   // It's sent to `accrue` once, as it was read, unless it can't be read or is over the limit.
   claim accruals.accrue.calls.size <= 1
   claim before accruals.accrue(_, accession, given) {
@@ -115,8 +123,8 @@ fn try_entry(register: Register, entry: Entry, kept: Ledger, max_boxes: BoxCount
   }
 
   {
-    accruals.find(register, accession, kept)
-      else accruals.accrue(register, accession, kept.last_boxes)
+    accruals.find(register, accession, kept, noted)
+      else accruals.accrue(register, accession, kept.last_boxes, edit noted)
   } catch problem {
     io.print_error("line {entry.line_number}: {describe(problem, accession.collection)}")
     return none
@@ -158,7 +166,14 @@ fn work_through(
   max_boxes: BoxCount,
   edit noted: Progress,
 ) -> u8 {
-  claim never uses files except [Registers, issued.add, issued.sync, labels.write, Progress.finish]
+  claim never uses files except [
+    Registers,
+    issued.add,
+    issued.sync,
+    labels.write,
+    Progress.start,
+    Progress.finish,
+  ]
 
   // Each entry is tried once, in order. Only a file or a report that can't be written stops that.
   claim before try_entry(_, entry, _, limit) {
@@ -264,7 +279,7 @@ fn work_through(
       number <= (kept.last_boxes.get(code) else 0)
     }
 
-    accrual = try_entry(register, entry, kept, max_boxes) else {
+    accrual = try_entry(register, entry, kept, max_boxes, edit noted) else {
       lines_left.push(entry.line_number)
       continue
     }

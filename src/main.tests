@@ -412,7 +412,7 @@ test "an accession whose labels couldn't be written is finished by the next run"
   with_tool(() => {
     write_file("labels", "")
     write_file("queue", "MS-12 9 27.1")
-    main_host().edit_disk(disk => { disk.free_bytes = 100 })
+    main_host().edit_disk(disk => { disk.free_bytes = 130 })
     expect run_command(arguments).exit_code == 3
     expect run_command(arguments).stderr.starts_with(
       "accrue: stopped while finishing line 1: MS-12 boxes 41-49, whose labels are incomplete: "
@@ -480,7 +480,7 @@ test "a finished accession is already done, in the same queue or a later one" wi
 test "wherever the disk fills up, the next run finishes the accession" with scenarios {
   with_tool(() => {
     write_file("queue", "NEW-1 2 27.1")
-    main_host().edit_disk(disk => { disk.free_bytes = each(0..20) * 10 })
+    main_host().edit_disk(disk => { disk.free_bytes = each(0..24) * 10 })
     first = run_command(arguments)
     main_host().edit_disk(disk => { disk.free_bytes = 10_000 })
     second = run_command(arguments)
@@ -490,5 +490,25 @@ test "wherever the disk fills up, the next run finishes the accession" with scen
     expect read_file("labels")
         ?.ends_with("NEW-1\tBox 1\tParish Magazines\t27.1\nNEW-1\tBox 2\tParish Magazines\t27.1\n")
       == true
+  })
+}
+
+test "an accession isn't recorded unless progress.txt can say that it's started" with scenarios {
+  with_tool(() => {
+    write_file("labels", "")
+    write_file("queue", "MS-12 2 27.1")
+    set_disk_fault(:full)
+    result = run_command(arguments)
+    expect result.exit_code == 1 and result.stderr.starts_with("line 1: not recorded: ")
+    expect result.stderr.contains("progress.txt")
+    expect Registers.record never called
+  })
+}
+
+test "started boxes that went to another accrual don't hold an accession up" with scenarios {
+  with_tool(() => {
+    Registers.record.answer_next(RegisterError { message: "the disk is full" })
+    expect run_queue("MS-12 2 27.1\nMS-12 2\nMS-12 2 27.1").stdout
+      == "line 2: MS-12 boxes 41-42\nline 3: MS-12 boxes 43-44\n"
   })
 }

@@ -1,5 +1,7 @@
-// Remembers which of an accession's boxes have had labels, since the labels file gets deleted.
+// Remembers how far each accession has got: the boxes that the register was about to be given, and
+// those that have had labels, since the labels file gets deleted.
 //
+//     STARTED MS-12 41-80 [2027.014]
 //     LABELLED MS-12 41-78 80-80 [2027.014]
 //
 // The accession number comes last, so a line that was cut short can't be read. Any such line is
@@ -13,7 +15,11 @@ pub const file_name = "progress.txt"
 
 data AccessionKey { collection: Text, number: Text }
 
-pub type Progress { pub readonly path: Path, labelled: Map<AccessionKey, List<Span>> }
+pub type Progress {
+  pub readonly path: Path,
+  started: Map<AccessionKey, Span>,
+  labelled: Map<AccessionKey, List<Span>>,
+}
 
 data Line { kind: Text, accession: AccessionKey, boxes: List<Span> }
 
@@ -27,14 +33,18 @@ fn parse_line(text: [u8]) -> Line? {
 }
 
 fn Progress.apply(edit self, line: Line) {
-  if line.kind == "LABELLED" {
+  if line.kind == "STARTED" and line.boxes is [boxes] {
+    @started[line.accession] = boxes
+    _ = @labelled.swap_remove(line.accession)  // Those were for numbers that have been freed since.
+  } else if line.kind == "LABELLED" {
+    _ = @started.swap_remove(line.accession)
     @labelled.get_or_insert(line.accession, []).extend(line.boxes)
   }
 }
 
 pub fn read(take path: Path) -> Progress {
   contents = io.read(path) catch io.Error { reason: :missing, .. } { [] }
-  var found = Progress { path, labelled: Map() }
+  var found = Progress { path, started: Map(), labelled: Map() }
   for text in contents.split('\n') {
     if parse_line(text) is some(line) { found.apply(line) }
   }
@@ -50,6 +60,16 @@ fn Progress.add(edit self, line: Line) {
     "{line.kind} {line.accession.collection} {boxes}[{line.accession.number}]\n",
   )
   @apply(line)
+}
+
+// Call this before the register is asked to record the boxes.
+pub fn Progress.start(edit self, collection: Str, number: Str, boxes: Span) {
+  @add(Line { kind: "STARTED", accession: AccessionKey { collection, number }, boxes: [boxes] })
+}
+
+// Returns none if it was never started, or has been finished since.
+pub fn Progress.started_boxes(self, collection: Str, number: Str) -> Span? {
+  @started.get(AccessionKey { collection, number })
 }
 
 // A box that was withdrawn when the others got their labels may not be withdrawn now.

@@ -49,6 +49,16 @@ test "an accession whose boxes are all withdrawn has to be finished once" {
   expect is_finished(sample_repeat([span(1, 80)])) and not is_finished(sample_repeat([]))
 }
 
+test "an accession that's started afresh is unfinished, even with the same boxes" {
+  finish(sample_repeat([]))
+  var progress = read("progress.txt")
+  progress.start("MS-12", "27.1", span(41, 80))
+  expect not progress.is_finished(sample_repeat([])) and not is_finished(sample_repeat([]))
+  expect read("progress.txt").started_boxes("MS-12", "27.1") == span(41, 80)
+  finish(sample_repeat([]))
+  expect read("progress.txt").started_boxes("MS-12", "27.1") is none
+}
+
 test "a line that's cut short counts for nothing, and doesn't spoil the next" {
   io.save("progress.txt", added[..each(0..added.size - 1)])
   expect read("progress.txt").labelled.is_empty()

@@ -32,14 +32,19 @@ class Register:
         with reporting_errors():
             return Register(os.path.join(folder, name))
 
-    def look_up(self, code: str, number: str | None) -> Collection | None:
+    def look_up(self, code: str, number: str | None, started: Span | None) -> Collection | None:
         with reporting_errors():
             found = self._register.collection(code)
         if found is None:
             return None
         numbers = Numbers(spans(found.issued), spans(found.withdrawn))
         entries = [Entry(Span(first, last), date) for first, last, date in self._register.entries_for(code, number)]
-        return Collection(found.title, numbers, datetime.date.today(), entries)
+        is_cut_short = (
+            started is not None
+            and not entries
+            and self._register.may_be_cut_short(code, started.first, started.last, number)
+        )
+        return Collection(found.title, numbers, datetime.date.today(), entries, is_cut_short)
 
     def record(self, code: str, boxes: Span, date: datetime.date, number: str | None) -> None:
         with reporting_errors():

@@ -15,6 +15,8 @@ pub data Collection {
   numbers: Numbers,
   as_of: Date,                // the day of the answer, in the register's local time
   entries: List<Entry> = [],  // those of the accession number that was asked about
+  // It has none, but the line for its started boxes may be part of one.
+  is_cut_short: Bool = false,
 }
 
 // The register didn't do what it was asked, and its file is as it was.
@@ -25,7 +27,8 @@ pub foreign type Register
 pub port Registers {
   Register.open(folder: grants.Writable, name: Str) -> Register fails RegisterError
 
-  Register.look_up(self, code: Str, number: Str?) readonly -> Collection? fails RegisterError
+  Register.look_up(self, code: Str, number: Str?, started: Span?) readonly -> Collection?
+    fails RegisterError
     // Numbering from a highest number that's too low would use a withdrawn one again.
     guarded claim if succeeds and result is some(found) { found.numbers.is_consistent() }
 

@@ -11,25 +11,25 @@ pub fn sample_register() -> Register {
 
 test "the register reports issued and withdrawn numbers" {
   register = sample_register()
-  found = register.look_up("MS-12", none) else panic("the sample has this collection")
+  found = register.look_up("MS-12", none, none) else panic("the sample has this collection")
   expect found.title == "Papers of Mayor Ada Brandt"
   expect found.numbers == Numbers { issued: [span(1, 40)], withdrawn: [span(39, 40)] }
-  expect register.look_up("MS-99", none) is none
+  expect register.look_up("MS-99", none, none) is none
 }
 
 test "numbers are recorded only once" {
   register = sample_register()
   register.record("SOC-3", span(8, 9), sample_date, none)
-  expect register.look_up("SOC-3", none)?.numbers.issued == [span(1, 4), span(7, 9)]
+  expect register.look_up("SOC-3", none, none)?.numbers.issued == [span(1, 4), span(7, 9)]
   expect register.record("SOC-3", span(8, 9), sample_date, none) fails RegisterError { .. }
 }
 
 test "the register reports an accession's entries, in its own collection" {
   register = sample_register()
   register.record("SOC-3", span(8, 9), sample_date, "27.1")
-  expect register.look_up("SOC-3", "27.1")?.entries
+  expect register.look_up("SOC-3", "27.1", none)?.entries
     == [Entry { boxes: span(8, 9), date: "2026-12-31" }]
-  expect register.look_up("MS-12", "27.1")?.entries == []
+  expect register.look_up("MS-12", "27.1", none)?.entries == []
 }
 
 test "a missing register can't be opened" {
@@ -41,7 +41,7 @@ test "an answer whose highest number is below a withdrawn one is stopped" {
   register = sample_register()
   numbers = Numbers { issued: [span(1, 38)], withdrawn: [span(39, 40)] }
   Registers.look_up.answer_next(Collection { title: "", numbers, as_of: sample_date })
-  expect tasks.isolated(() => register.look_up("MS-12", none)) fails tasks.StopReport {
+  expect tasks.isolated(() => register.look_up("MS-12", none, none)) fails tasks.StopReport {
     reason: :panic,
     ..,
   }

@@ -12,7 +12,7 @@ import unittest
 from pathlib import Path
 
 REGISTER, QUEUE, LABELS = Path("archive/register.txt"), Path("queue"), Path("labels")
-ISSUED = Path("archive/issued.txt")
+ISSUED, PROGRESS = Path("archive/issued.txt"), Path("archive/progress.txt")
 COMMAND = [os.environ["PROGRAM"], QUEUE, "--register", REGISTER.parent, "--labels", LABELS]
 
 # OLD-1's date crashes the register just after its next entry is written.
@@ -90,6 +90,7 @@ class Case(unittest.TestCase):
         REGISTER.parent.mkdir(exist_ok=True)
         REGISTER.write_text(ORIGINAL)
         ISSUED.unlink(missing_ok=True)
+        PROGRESS.unlink(missing_ok=True)
         LABELS.write_text("")
 
 
@@ -139,6 +140,33 @@ class Killed(Case):
         self.assertLessEqual(set(recorded(ISSUED)), set(recorded()))
         kept = {int(end) for accrual in recorded(ISSUED) for end in accrual.split()[1].split("-")}
         self.assertLessEqual(set(numbers), kept)
+
+
+class KilledWithAccessionNumbers(Case):
+    def kill_once_recorded(self):
+        run = HeldRun(self, "OLD-1 3 27.1")
+        wait_until(lambda: REGISTER.read_text().endswith("[27.1]\n"))
+        run.process.kill()
+        self.assertEqual(run.finish(), (-9, []))
+
+    def test_labels_for_numbers_that_were_freed_do_not_count(self):
+        run_to_the_end("OLD-1 3 27.1\n")
+        REGISTER.write_text(ORIGINAL)
+        ISSUED.write_text("")
+        self.kill_once_recorded()
+        self.assertEqual(run_to_the_end("OLD-1 3 27.1\n"), ["line 1: OLD-1 boxes 7-9, labels written: 3"])
+
+    def test_an_entry_that_was_cut_short_is_not_given_a_second_set(self):
+        self.kill_once_recorded()
+        whole = REGISTER.read_text()
+        for end in range(whole.index(" accrual"), whole.index("]") + 1):
+            REGISTER.write_text(whole[:end])
+            run = subprocess.run(COMMAND, capture_output=True, text=True, timeout=60)
+            self.assertIn("line 1: not recorded: the register's line for OLD-1 boxes 7-9 may be", run.stderr)
+            self.assertEqual((run.returncode, REGISTER.read_text(), labelled()), (1, whole[:end], []))
+
+        REGISTER.write_text(whole)
+        self.assertEqual(run_to_the_end("OLD-1 3 27.1\n"), ["line 1: OLD-1 boxes 7-9, labels written: 3"])
 
 
 class OutOfRoom(Case):
