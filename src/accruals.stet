@@ -37,6 +37,8 @@ pub type Problem =
   | disagreement(Disagreement)
   | other_count(Span)              // The accession has these boxes already.
   | cut_short(Span, number: Text)  // The register's line for these boxes may be this accession's.
+  | no_number_to_reprint
+  | nothing_to_reprint
   | progress_error(Text)
   | register_error(Text)
   | keeps_crashing
@@ -90,7 +92,7 @@ fn look_up_in_full(
 }
 
 // Returns the accrual that the register already has for this accession, or none if it's new.
-pub fn find(register: Register, accession: Accession, kept: Ledger, noted: Progress) -> Accrual? {
+fn find(register: Register, accession: Accession, kept: Ledger, noted: Progress) -> Accrual? {
   number = try accession.number
   started = noted.started_boxes(accession.collection, number)
   collection = look_up_in_full(register, accession, kept.last_boxes, started)
@@ -194,7 +196,7 @@ fn record(register: Register, code: Str, boxes: Span, date: Date, number: Str?) 
   fail Problem.keeps_crashing
 }
 
-pub fn accrue(
+fn accrue(
   register: Register,
   accession: Accession,
   last_boxes: LastBoxes,
@@ -285,4 +287,18 @@ pub fn accrue(
     date: "{date}",
     number: accession.number,
   }
+}
+
+// Returns the accrual that the accession already has, or else records a new one.
+pub fn settle(
+  register: Register,
+  accession: Accession,
+  kept: Ledger,
+  is_reprint: Bool,
+  edit noted: Progress,
+) -> Accrual {
+  if find(register, accession, kept, noted) is some(accrual) { return accrual }
+  if is_reprint and accession.number is none { fail Problem.no_number_to_reprint }
+  if is_reprint { fail Problem.nothing_to_reprint }
+  accrue(register, accession, kept.last_boxes, edit noted)
 }

@@ -1,4 +1,4 @@
-// accrue QUEUE --register FOLDER --labels FILE [--max-boxes N]
+// accrue QUEUE --register FOLDER --labels FILE [--max-boxes N] [--reprint]
 import cli
 import grants
 import io
@@ -17,8 +17,8 @@ import ./repeats { Disagreement }
 claim never uses Registers.record except [accruals.accrue]
 
 // The claims on `work_through` cover every accrual and every label, and it runs at most once.
-claim never uses accruals.accrue except [try_entry]
-claim never uses accruals.find except [try_entry]
+claim never uses accruals.accrue except [accruals.settle]
+claim never uses accruals.settle except [try_entry]
 claim never uses try_entry except [work_through]
 claim never uses issued.add except [work_through]
 claim never uses Progress.finish except [work_through]
@@ -31,13 +31,15 @@ data Options {
   register: cli.File,  // the folder that has register.txt, where the command keeps its records too
   labels: cli.File,  // gets a line added for each new box
   max_boxes: BoxCount = 1000,  // refuse a line that asks for more boxes than this
+  reprint: Bool,  // write the labels again for accessions that the register has, and record nothing
 }
 
 Options is cli.Cli {
   queue as "QUEUE",
   register as "--register FOLDER",
   labels as "--labels FILE",
-  max_boxes as "--max-boxes N"
+  max_boxes as "--max-boxes N",
+  reprint as "--reprint"
 }
 
 table Exit    | code: u8 {
@@ -78,6 +80,8 @@ fn describe(problem: accruals.Problem, code: Str) -> Text {
     :other_count(boxes) => "refused: this accession already has {code} {boxes}, a different count"
     :cut_short(boxes, number) => "not recorded: the register's line for {code} {boxes} may be this accession's, cut short. If so,"
       + " make its remark \"accrual [{number}]\". If not, give it another remark."
+    :no_number_to_reprint => "refused: only a line with an accession number can be reprinted"
+    :nothing_to_reprint => "refused: {code} has no such accession to reprint"
     :progress_error(message) | :register_error(message) => "not recorded: {message}"
     :keeps_crashing => "not recorded: the register keeps failing on {code}"
     :unconfirmed(boxes) =>
@@ -91,6 +95,7 @@ fn try_entry(
   entry: Entry,
   kept: Ledger,
   max_boxes: BoxCount,
+  is_reprint: Bool,
   edit noted: Progress,
 ) -> Accrual? {
   // It's sent to `accrue` once, as it was read, unless it can't be read or is over the limit.
@@ -122,10 +127,7 @@ fn try_entry(
     return none
   }
 
-  {
-    accruals.find(register, accession, kept, noted)
-      else accruals.accrue(register, accession, kept.last_boxes, edit noted)
-  } catch problem {
+  accruals.settle(register, accession, kept, is_reprint, edit noted) catch problem {
     io.print_error("line {entry.line_number}: {describe(problem, accession.collection)}")
     return none
   }
@@ -164,6 +166,7 @@ fn work_through(
   issued_file: Path,
   labels_file: Path,
   max_boxes: BoxCount,
+  is_reprint: Bool,
   edit noted: Progress,
 ) -> u8 {
   claim never uses files except [
@@ -279,13 +282,13 @@ fn work_through(
       number <= (kept.last_boxes.get(code) else 0)
     }
 
-    accrual = try_entry(register, entry, kept, max_boxes, edit noted) else {
+    accrual = try_entry(register, entry, kept, max_boxes, is_reprint, edit noted) else {
       lines_left.push(entry.line_number)
       continue
     }
 
     done = summary(entry, accrual)
-    is_already_done = accrual.is_repeat and noted.is_finished(accrual)
+    is_already_done = accrual.is_repeat and not is_reprint and noted.is_finished(accrual)
     if not is_already_done {
       stopped = if accrual.is_repeat {
         "stopped while finishing"
@@ -396,6 +399,7 @@ fn run(options: Options) -> u8 {
     options.issued_file(),
     options.labels.path(),
     options.max_boxes,
+    options.reprint,
     edit noted,
   )
 }

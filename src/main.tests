@@ -512,3 +512,35 @@ test "started boxes that went to another accrual don't hold an accession up" wit
       == "line 2: MS-12 boxes 41-42\nline 3: MS-12 boxes 43-44\n"
   })
 }
+
+test "--reprint writes the labels again, and records nothing" with scenarios {
+  with_tool(() => {
+    expect run_queue("NEW-1 2 27.1").exit_code == 0
+    first = read_file("labels") else ""
+    before = (read_file(issued_path), read_file(progress_path))
+    result =
+      run_queue("NEW-1 2 27.1\nNEW-1 2\nSOC-3 2 27.1\nNEW-1 3 27.1\nNEW-1 2 27.1", "--reprint")
+    expect result.exit_code == 1
+    expect result.stdout
+      == "line 1: NEW-1 boxes 1-2, labels written: 2\nline 5: NEW-1 boxes 1-2, labels written: 2\n"
+    expect result.stderr.lines().first_items(3) == [
+      "line 2: refused: only a line with an accession number can be reprinted",
+      "line 3: refused: SOC-3 has no such accession to reprint",
+      "line 4: refused: this accession already has NEW-1 boxes 1-2, a different count",
+    ]
+
+    expect Registers.record.calls.size == 1
+    expect read_file("labels") == first.repeat(3)
+    expect (read_file(issued_path), read_file(progress_path)) == before
+  })
+}
+
+test "--reprint finishes an accession that wasn't" with scenarios {
+  with_tool(() => {
+    answer_with(2, [by_hand(41, 42)])
+    expect run_queue("MS-12 2 27.1", "--reprint").stdout
+      == "line 1: MS-12 boxes 41-42, labels written: 2\n"
+    expect issued_lines() == ["ISSUED MS-12 41-42"]
+    expect run_queue("MS-12 2 27.1").stdout == "line 1: MS-12 boxes 41-42, already done\n"
+  })
+}
