@@ -89,7 +89,8 @@ fn describe(problem: accruals.Problem, code: Str) -> Text {
   }
 }
 
-// Returns none if the entry wasn't done, after saying why.
+// Returns none if the entry wasn't done, after saying why. Once one with no accession number is or
+// may be recorded, running the queue again would give it a second set of boxes.
 fn try_entry(
   register: Register,
   entry: Entry,
@@ -97,6 +98,7 @@ fn try_entry(
   max_boxes: BoxCount,
   is_reprint: Bool,
   edit noted: Progress,
+  edit can_run_again: Bool,
 ) -> Accrual? {
   // It's sent to `accrue` once, as it was read, unless it can't be read or is over the limit.
   claim accruals.accrue.calls.size <= 1
@@ -127,10 +129,14 @@ fn try_entry(
     return none
   }
 
-  accruals.settle(register, accession, kept, is_reprint, edit noted) catch problem {
+  accrual = accruals.settle(register, accession, kept, is_reprint, edit noted) catch problem {
     io.print_error("line {entry.line_number}: {describe(problem, accession.collection)}")
+    if accession.number is none and problem is :unconfirmed(_) { can_run_again = false }
     return none
   }
+
+  if accession.number is none { can_run_again = false }
+  accrual
 }
 
 fn summary(entry: Entry, accrual: Accrual) -> Text {
@@ -144,12 +150,17 @@ fn done_line(entry: Entry, accrual: Accrual, is_already_done: Bool) -> Text {
   "{summary(entry, accrual)}, labels written: {count}\n"
 }
 
-// Running the whole queue again would give the finished entries a second set of numbers.
-fn report_left(line_numbers: [Int]) -> u8 {
+fn report_left(line_numbers: [Int], can_run_again: Bool) -> u8 {
   claim result == Exit.some_left.code and report called
 
   lines = line_numbers.map(number => "{number}").join(", ")
-  report(:some_left, "every line is done except {lines}. Don't queue the others again.")
+  advice = if can_run_again {
+    "The queue can be run again."
+  } else {
+    "Don't queue the others again."
+  }
+
+  report(:some_left, "every line is done except {lines}. {advice}")
 }
 
 // issued.txt has the accrual's line on the disk when this returns.
@@ -272,7 +283,7 @@ fn work_through(
     }
   }
 
-  var lines_left = List<Int>(), kept = copy issued_before
+  var lines_left = List<Int>(), kept = copy issued_before, can_run_again = true
   for entry in entries {
     invariant every labels.write(_, earlier) returned _ {
       earlier.boxes.last <= (kept.last_boxes.get(earlier.collection) else 0)
@@ -282,7 +293,15 @@ fn work_through(
       number <= (kept.last_boxes.get(code) else 0)
     }
 
-    accrual = try_entry(register, entry, kept, max_boxes, is_reprint, edit noted) else {
+    accrual = try_entry(
+      register,
+      entry,
+      kept,
+      max_boxes,
+      is_reprint,
+      edit noted,
+      edit can_run_again,
+    ) else {
       lines_left.push(entry.line_number)
       continue
     }
@@ -314,7 +333,7 @@ fn work_through(
     }
   }
 
-  if lines_left.is_empty() { Exit.all_done.code } else { report_left(lines_left) }
+  if lines_left.is_empty() { Exit.all_done.code } else { report_left(lines_left, can_run_again) }
 }
 
 fn Options.issued_file(self) -> Path { "{@register.path()}/{issued.file_name}" }

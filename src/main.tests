@@ -544,3 +544,26 @@ test "--reprint finishes an accession that wasn't" with scenarios {
     expect run_queue("MS-12 2 27.1").stdout == "line 1: MS-12 boxes 41-42, already done\n"
   })
 }
+
+test "the queue can be run again unless a line with no accession number was done" with scenarios {
+  with_tool(() => {
+    (text, advice) = each(
+      ("MS-99 1", "The queue can be run again."),
+      ("MS-99 1\nMS-12 1 27.1\nMS-12 1 27.1", "The queue can be run again."),
+      ("MS-99 1\nMS-12 1\nMS-12 1 27.1", "Don't queue the others again."),
+    )
+    expect run_queue(text).stderr.ends_with("accrue: every line is done except 1. {advice}\n")
+  })
+}
+
+test "nor can it be if such a line wasn't confirmed" with scenarios {
+  sim.allow_panics(3)
+  with_tool(() => {
+    is_numbered = each(false, true)
+    Faults.upcoming = [:works, :crashes_after, :crashes_before, :crashes_before]
+    if is_numbered { Faults.upcoming.insert(0, :works) }
+    errors = run_queue(if is_numbered { "MS-12 1 27.1" } else { "MS-12 1" }).stderr
+    expect errors.contains("line 1: not confirmed")
+    expect errors.ends_with(if is_numbered { "can be run again.\n" } else { "the others again.\n" })
+  })
+}

@@ -80,7 +80,8 @@ def expected_outcome(model, queue):
 
     errors = [f"line {line}: {reason}" for line, reason in left.items()]
     if left:
-        errors.append(f"accrue: every line is done except {', '.join(map(str, left))}. Don't queue the others again.")
+        advice = "Don't queue the others again." if done else "The queue can be run again."
+        errors.append(f"accrue: every line is done except {', '.join(map(str, left))}. {advice}")
     return {"exit code": 1 if left else 0, "done": done, "errors": errors, "entries": entries, "labels": labels}
 
 
