@@ -25,9 +25,13 @@ pub fn agreed_entry(
   }
 
   for entry in issued {
-    if entry.number == number {
-      if entry.boxes != first.boxes { fail Disagreement.two_sets(first.boxes, entry.boxes) }
-    } else if entry.boxes.overlaps(first.boxes) {
+    if entry.number == number and entry.boxes != first.boxes {
+      fail Disagreement.two_sets(first.boxes, entry.boxes)
+    }
+  }
+
+  for entry in issued {
+    if entry.number != number and entry.boxes.overlaps(first.boxes) {
       fail Disagreement.shared(first.boxes, entry.boxes)
     }
   }

@@ -169,6 +169,31 @@ class KilledWithAccessionNumbers(Case):
         self.assertEqual(run_to_the_end("OLD-1 3 27.1\n"), ["line 1: OLD-1 boxes 7-9, labels written: 3"])
 
 
+class RunAgain(Case):
+    def test_every_accession_gets_one_set_of_boxes_and_all_its_labels_wherever_it_is_killed(self):
+        count = 1000
+        QUEUE.write_text("".join(f"MS-12 2 27.{n}\n" for n in range(count)))
+        rng = random.Random(1)
+        for _ in range(40):
+            with subprocess.Popen(COMMAND, stdout=subprocess.PIPE, text=True) as process:
+                lines = [next((line for line in process.stdout if "already done" not in line), "")]
+                time.sleep(rng.uniform(0, 0.005))
+                # A write that's under way gets to finish. KilledWithAccessionNumbers cuts one short.
+                process.send_signal(signal.SIGSTOP)
+                time.sleep(0.01)
+                process.kill()
+                lines += process.stdout
+            firsts = [int(line.split()[4].split("-")[0]) for line in lines if line]
+            self.assertLessEqual({f"MS-12 {first + n}" for first in firsts for n in [0, 1]}, set(labelled()))
+
+        self.assertEqual(len(run_to_the_end(QUEUE.read_text())), count)
+        self.assertEqual(REGISTER.read_text().count("]"), count)
+        labels = {f"MS-12\tBox {41 + n}\tMayor\t27.{n // 2}" for n in range(2 * count)}
+        self.assertEqual(set(LABELS.read_text().splitlines()), labels)
+        kept = [line for line in ISSUED.read_text().splitlines() if not line.startswith("#")]
+        self.assertEqual(kept, REGISTER.read_text().removeprefix(ORIGINAL).splitlines())
+
+
 class OutOfRoom(Case):
     def test_a_line_that_only_partly_fits_in_issued_txt_does_not_stop_the_next_run(self):
         comment = "#" * 2_000_000 + "\n"  # Stet's runtime can't call Python under a much lower limit.

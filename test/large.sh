@@ -23,3 +23,16 @@ test "$(wc -l < labels)" = 1010000
 grep '^ISSUED ' archive/register.txt | cmp - archive/issued.txt
 seq 1001 1001010 > expected
 grep '^C-1	' labels | cut -f 2 | tr -d 'Box ' | cmp expected -
+
+# The same with accession numbers, run twice, and then a reprint with every tenth box withdrawn.
+awk '{ print $0, "2027." NR }' queue | tail -n 501 > numbered
+run() { rm labels; "$PROGRAM" numbered --register archive --labels labels --max-boxes 1000000 "$@" > out; }
+run
+test "$(wc -l < labels)" = 1002500
+run
+test "$(grep -c 'already done$' out)" = 501
+test ! -s labels
+seq 1001020 10 2001010 | sed 's/.*/WITHDRAWN C-1 & 2027-01-07/' >> archive/register.txt
+run --reprint
+test "$(tail -n 1 out)" = 'line 501: C-1 boxes 1001011-2001010, labels written: 900000'
+test "$(wc -l < labels)" = 902500

@@ -1,0 +1,140 @@
+#!/usr/bin/env python3
+"""Runs drawn queues with accession numbers, edits the records between runs, and compares with a plain model.
+
+To draw more, give a number of seeds as the argument.
+"""
+
+import os
+import random
+import shutil
+import subprocess
+import sys
+from collections import Counter, namedtuple
+from pathlib import Path
+
+REGISTER, ISSUED, QUEUE, LABELS = map(Path, ["archive/register.txt", "archive/issued.txt", "queue", "labels"])
+COUNTS = {None: 2, "27.1": 2, "27.10": 1, "A/1": 3}
+CODES = ["MS-1", "MS-12"]
+
+Line = namedtuple("Line", "kind code boxes accession")
+
+# Counts what the draws have led to, so that they can't drift into testing nothing.
+reached = Counter()
+
+
+def read_lines(file):
+    lines = []
+    for kind, code, boxes, *rest in map(str.split, file.read_text().splitlines()):
+        if kind != "COLLECTION":
+            first, last = map(int, boxes.split("-"))
+            accession = rest[2][1:-1] if kind == "ISSUED" and len(rest) > 2 else None
+            lines.append(Line(kind, code, range(first, last + 1), accession))
+    return lines
+
+
+def highest(lines):
+    return max((line.boxes[-1] for line in lines), default=0)
+
+
+class Model:
+    def __init__(self, labelled):
+        self.register, self.issued, self.labelled, self.labels = read_lines(REGISTER), read_lines(ISSUED), labelled, []
+
+    def do(self, code, count, accession, is_reprint):
+        """Returns the boxes and the end of the report, or none and some words of the reason."""
+        register, issued = ([line for line in lines if line.code == code] for lines in [self.register, self.issued])
+        registered, kept = ({line.boxes for line in lines if accession and line.accession == accession} for lines in [register, issued])
+        if is_reprint and not accession:
+            return None, "refused: only a line"
+        if highest(register) < highest(issued):
+            return None, "has lost"
+        if kept and not registered:
+            return None, "and the register doesn't"
+
+        if not registered:
+            if is_reprint:
+                return None, "no such accession"
+            line = Line("ISSUED", code, range(highest(register) + 1, highest(register) + count + 1), accession)
+            self.register.append(line)
+            self.labelled.pop((code, accession), None)
+            self.finish(line, line.boxes)
+            return line.boxes, ""
+
+        [boxes, *others] = registered | kept
+        if others:
+            return None, "different boxes"
+        if any(set(line.boxes) & set(boxes) for line in issued if line.accession != accession):
+            return None, "isn't this accession's"
+        if len(boxes) != count:
+            return None, "a different count"
+
+        wanted = [box for box in boxes if not any(line.kind == "WITHDRAWN" and box in line.boxes for line in register)]
+        if not is_reprint and (code, accession) in self.labelled and set(wanted) <= self.labelled[code, accession]:
+            return boxes, ", already done"
+        self.finish(Line("ISSUED", code, boxes, accession), wanted)
+        return boxes, f", labels written: {len(wanted)}"
+
+    def finish(self, line, wanted):
+        if line not in self.issued:
+            self.issued.append(line)
+        self.labels += ["\t".join(filter(None, [line.code, f"Box {box}", "Papers", line.accession])) for box in wanted]
+        self.labelled.setdefault((line.code, line.accession), set()).update(wanted)
+
+
+def check_run(rng, labelled):
+    queue = [(rng.choice(CODES), rng.choice([count] * 7 + [4]), accession) for accession, count in rng.choices(list(COUNTS.items()), k=6)]
+    is_reprint = rng.random() < 0.2
+    QUEUE.write_text("".join(f"{code} {count} {accession or ''}\n" for code, count, accession in queue))
+    LABELS.unlink(missing_ok=True)
+    model = Model(labelled)
+    command = [os.environ["PROGRAM"], QUEUE, "--register", REGISTER.parent, "--labels", LABELS] + ["--reprint"] * is_reprint
+    run = subprocess.run(command, capture_output=True, text=True, timeout=60)
+
+    done, reasons = [], dict(line.split(": ", 1) for line in run.stderr.splitlines() if line.startswith("line "))
+    can_run_again = True
+    for at, (code, count, accession) in enumerate(queue, 1):
+        boxes, words = model.do(code, count, accession, is_reprint)
+        reached[words.rstrip("0123456789")] += 1
+        if boxes:
+            done.append(f"line {at}: {code} " + (f"boxes {boxes[0]}-{boxes[-1]}" if count > 1 else f"box {boxes[0]}") + words)
+            can_run_again &= accession is not None
+        else:
+            assert words in reasons[f"line {at}"], (words, run.stderr)
+
+    assert (run.stdout.splitlines(), run.returncode) == (done, int(len(done) < len(queue))), (done, run)
+    assert not run.returncode or run.stderr.endswith("can be run again.\n" if can_run_again else "others again.\n")
+    assert (read_lines(REGISTER), read_lines(ISSUED)) == (model.register, model.issued)
+    assert LABELS.read_text().splitlines() == model.labels
+    return model.labels
+
+
+def edit_register(rng):
+    lines = REGISTER.read_text().splitlines(keepends=True)
+    for _ in range(rng.randrange(4)):
+        (accession, count), first = rng.choice(list(COUNTS.items())), rng.randrange(1, 12)
+        remark = f"accrual [{accession}] by hand" if accession else "gift"
+        kind, date = rng.choice(["ISSUED", "ISSUED", "WITHDRAWN"]), rng.choice(["2026-12-01"] * 5 + ["n.d."])
+        lines.append(f"{kind} {rng.choice(CODES)} {first}-{first + count - 1} {date} {remark}\n")
+    REGISTER.write_text("".join(line for line in lines if line.startswith("COLLECTION") or rng.random() < 0.85))
+
+
+def check(seed):
+    rng, labelled, owners = random.Random(seed), {}, {}
+    shutil.rmtree(REGISTER.parent, ignore_errors=True)
+    REGISTER.parent.mkdir()
+    REGISTER.write_text("".join(f"COLLECTION {code} Papers\n" for code in CODES))
+    ISSUED.touch()
+    for day in range(5):
+        edit_register(rng)
+        # Whatever the model says, a box's labels are all for one accrual.
+        for at, label in enumerate(check_run(rng, labelled)):
+            code, box, _, *accession = label.split("\t")
+            owner = accession or (day, at)
+            assert owners.setdefault((code, box), owner) == owner, label
+
+
+for seed in range(int(sys.argv[1]) if len(sys.argv) > 1 else 50):
+    print("seed", seed)
+    check(seed)
+assert len(reached) == 10 and min(reached.values()) >= 5, reached
+print(dict(reached))
