@@ -7,7 +7,7 @@ import io
 import tasks
 import time { Date }
 import ./ledger { Ledger }
-import ./numbering { BoxNumber, Span, highest }
+import ./numbering { BoxNumber, Span, highest, shares_a_number }
 import ./progress { Progress }
 import ./queue { Accession }
 import ./register { Collection, Register, RegisterError, Registers }
@@ -79,6 +79,17 @@ fn look_up_in_full(
   last_boxes: LastBoxes,
   started: Span? = none,
 ) -> Collection {
+  // A collection is held up only for a true reason.
+  claim if fails :unknown_collection { Registers.look_up(_, accession.collection) returned none }
+  claim if fails :unknown_collection { (last_boxes.get(accession.collection) else 0) == 0 }
+  claim if fails :lost_box(number) {
+    last_boxes.get(accession.collection) == number
+      and any Registers.look_up(_, asked) returned answer {
+        asked == accession.collection
+          and (if answer is some(found) { highest(found.numbers.issued) } else { 0 }) < number
+      }
+  }
+
   last_box = last_boxes.get(accession.collection) else 0
   collection = look_up(
     register, accession.collection, accession.number, started,
@@ -91,8 +102,60 @@ fn look_up_in_full(
   collection
 }
 
+// issued.txt has none of its boxes, unless it's a repeat and they're on the accession's own line.
+pub spec fn has_own_boxes(accrual: Accrual, kept: Ledger) -> Bool {
+  every line in kept.entries_of(accrual.collection) {
+    not shares_a_number(line.boxes, accrual.boxes)
+      or (accrual.is_repeat and accrual.number is not none and line == ledger.entry_for(accrual))
+  }
+}
+
+// If issued.txt has its accession number, that's with the same boxes.
+pub spec fn has_one_set(accrual: Accrual, kept: Ledger) -> Bool {
+  accrual.number is none or every line in kept.entries_of(accrual.collection) {
+    line.number != accrual.number or line.boxes == accrual.boxes
+  }
+}
+
 // Returns the accrual that the register already has for this accession, or none if it's new.
 fn find(register: Register, accession: Accession, kept: Ledger, noted: Progress) -> Accrual? {
+  // An accession is new only if neither file has its number.
+  claim if succeeds and result is none and accession.number is not none {
+    (every line in kept.entries_of(accession.collection) { line.number != accession.number })
+      and any look_up(_, code, number) returned found {
+        code == accession.collection and number == accession.number and found.entries.is_empty()
+      }
+  }
+
+  // A repeat has the boxes that the register gives it, in a collection that isn't held up.
+  claim if succeeds and result is some(accrual) {
+    accrual.is_repeat and any look_up(_, code, number) returned found {
+      code == accrual.collection
+        and number == accrual.number
+        and not found.entries.is_empty()
+        and (every entry in found.entries { entry.boxes == accrual.boxes })
+        and accrual.withdrawn == found.numbers.withdrawn
+        and highest(found.numbers.issued) >= (kept.last_boxes.get(code) else 0)
+    }
+  }
+
+  claim if succeeds and result is some(accrual) {
+    has_own_boxes(accrual, kept) and has_one_set(accrual, kept)
+  }
+
+  claim if fails :disagreement(_) { repeats.agreed_entry failed _ }
+  claim if fails :other_count(boxes) {
+    boxes.last - boxes.first + 1 != accession.count
+      and any repeats.agreed_entry returned some(entry) { entry.boxes == boxes }
+  }
+
+  claim if fails :cut_short(_, _) {
+    any look_up returned found { found.is_cut_short }
+  }
+
+  claim if fails :keeps_crashing { note_crash.calls.size >= 2 }
+  claim if fails :register_error(_) { Registers.look_up failed _ }
+
   number = try accession.number
   started = noted.started_boxes(accession.collection, number)
   collection = look_up_in_full(register, accession, kept.last_boxes, started)
@@ -222,6 +285,14 @@ fn accrue(
   // Nor a number that it has lost.
   claim before Registers.record(_, code, boxes) { boxes.first > (last_boxes.get(code) else 0) }
 
+  // It's sent with its accession number, if it has one, and once it's noted as started.
+  claim before Registers.record(_, code, boxes, _, sent) {
+    sent == accession.number
+      and if sent is some(number) { Progress.start(_, code, number, boxes) returned _ }
+  }
+
+  claim if fails :progress_error(_) { Progress.start failed _ and Registers.record never called }
+
   // A refused entry changes nothing.
   claim if fails :unknown_collection or fails :out_of_numbers or fails :lost_box(_) {
     Registers.record never called
@@ -297,6 +368,33 @@ pub fn settle(
   is_reprint: Bool,
   edit noted: Progress,
 ) -> Accrual {
+  // Only a new accession is recorded, and never in a reprint.
+  claim never uses Registers.record except [accrue]
+  claim accrue.calls.size <= 1
+  claim before accrue(_, sent, last_boxes) {
+    sent == accession
+      and last_boxes == kept.last_boxes
+      and not is_reprint
+      and find(_, accession) returned none
+  }
+
+  claim every accrue returned accrual { succeeds and result == accrual }
+  claim every accrue failed problem { fails problem }
+  claim if fails :no_number_to_reprint { is_reprint and accession.number is none }
+  claim if fails :nothing_to_reprint { is_reprint and find(_, accession) returned none }
+
+  claim if succeeds {
+    result.collection == accession.collection
+      and result.number == accession.number
+      and result.boxes.last - result.boxes.first + 1 == accession.count
+  }
+
+  claim if succeeds {
+    if result.is_repeat { find returned some(result) } else { accrue returned result }
+  }
+
+  claim if succeeds { has_own_boxes(result, kept) and has_one_set(result, kept) }
+
   if find(register, accession, kept, noted) is some(accrual) { return accrual }
   if is_reprint and accession.number is none { fail Problem.no_number_to_reprint }
   if is_reprint { fail Problem.nothing_to_reprint }

@@ -95,7 +95,11 @@ fn line_for(accrual: Accrual) -> Text {
 }
 
 // A run that was killed may have left its last line where a power cut could still undo it.
-pub fn sync(path: Path) { io.sync(path) }
+pub fn sync(path: Path) {
+  claim if succeeds { io.sync(path) returned _ }
+
+  io.sync(path)
+}
 
 // The line is on the disk when this returns.
 pub fn add(path: Path, accrual: Accrual) {

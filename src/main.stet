@@ -3,11 +3,11 @@ import cli
 import grants
 import io
 import reopen
-import ./accruals { Accrual }
+import ./accruals { Accrual, has_one_set, has_own_boxes }
 import ./issued
 import ./labels
 import ./ledger { Ledger }
-import ./numbering { BoxCount }
+import ./numbering { BoxCount, shares_a_number }
 import ./progress { Progress }
 import ./queue { Entry }
 import ./register { Register, Registers }
@@ -89,6 +89,11 @@ fn describe(problem: accruals.Problem, code: Str) -> Text {
   }
 }
 
+spec fn may_have_recorded_unnumbered() -> Bool {
+  (any accruals.settle(_, accession) returned _ { accession.number is none })
+    or (any accruals.settle(_, accession) failed :unconfirmed(_) { accession.number is none })
+}
+
 // Returns none if the entry wasn't done, after saying why. Once one with no accession number is or
 // may be recorded, running the queue again would give it a second set of boxes.
 fn try_entry(
@@ -100,27 +105,30 @@ fn try_entry(
   edit noted: Progress,
   edit can_run_again: Bool,
 ) -> Accrual? {
-  // It's sent to `accrue` once, as it was read, unless it can't be read or is over the limit.
-  claim accruals.accrue.calls.size <= 1
-  claim before accruals.accrue(_, accession, given) {
-    Entry.accession(entry, max_boxes) returned accession and given == kept.last_boxes
+  // It's sent to `settle` once, as it was read, unless it can't be read or is over the limit.
+  claim accruals.settle.calls.size <= 1
+  claim before accruals.settle(_, accession, given, as_reprint) {
+    Entry.accession(entry, max_boxes) returned accession
+      and identical(given, kept)
+      and as_reprint == is_reprint
   }
 
-  claim Entry.accession(entry, max_boxes) failed _ or accruals.accrue called
+  claim Entry.accession(entry, max_boxes) failed _ or accruals.settle called
 
-  // Whatever was recorded is passed on to get its labels.
-  claim every accruals.accrue returned accrual { result == accrual }
+  // Whatever was recorded or found is passed on to get its labels.
+  claim every accruals.settle returned accrual { result == accrual }
   claim if result is some(accrual) {
-    accruals.accrue returned accrual
-      and accrual.boxes.first > (kept.last_boxes.get(accrual.collection) else 0)
+    accruals.settle returned accrual and has_own_boxes(accrual, kept) and has_one_set(accrual, kept)
   }
+
+  claim can_run_again == (old can_run_again and not may_have_recorded_unnumbered())
 
   // Otherwise the reason is printed, with the entry's line number.
   claim after Entry.accession failed mistake {
     io.print_error("line {entry.line_number}: refused: {mistake.message()}") called
   }
 
-  claim after accruals.accrue(_, accession) failed problem {
+  claim after accruals.settle(_, accession) failed problem {
     io.print_error("line {entry.line_number}: {describe(problem, accession.collection)}") called
   }
 
@@ -165,9 +173,27 @@ fn report_left(line_numbers: [Int], can_run_again: Bool) -> u8 {
 
 // issued.txt has the accrual's line on the disk when this returns.
 fn keep(edit kept: Ledger, issued_file: Path, accrual: Accrual) {
+  claim if succeeds {
+    issued.add(issued_file, accrual) returned _
+      or (issued.sync(issued_file) returned _
+        and (old kept).entries_of(accrual.collection).has(ledger.entry_for(accrual)))
+  }
+
   if kept.has(accrual) { return issued.sync(issued_file) }
   issued.add(issued_file, accrual)
   kept.note(accrual.collection, ledger.entry_for(accrual))
+}
+
+spec fn has_write_failed() -> Bool {
+  issued.add failed _
+    or issued.sync failed _
+    or labels.write failed _
+    or Progress.finish failed _
+    or io.write_stdout failed _
+}
+
+spec fn was_already_done(accrual: Accrual, is_reprint: Bool) -> Bool {
+  accrual.is_repeat and not is_reprint and Progress.is_finished(_, accrual) returned true
 }
 
 fn work_through(
@@ -190,23 +216,26 @@ fn work_through(
   ]
 
   // Each entry is tried once, in order. Only a file or a report that can't be written stops that.
-  claim before try_entry(_, entry, _, limit) {
-    entries.get(try_entry.calls.size) == entry and limit == max_boxes
+  claim before try_entry(_, entry, _, limit, as_reprint) {
+    entries.get(try_entry.calls.size) == entry and limit == max_boxes and as_reprint == is_reprint
   }
 
   claim result == Exit.stopped.code or try_entry.calls.size == entries.size
-  claim (result == Exit.stopped.code)
-    == (issued.add failed _ or labels.write failed _ or io.write_stdout failed _)
-  claim before try_entry {
-    issued.add never failed _ and labels.write never failed _ and io.write_stdout never failed _
+  claim (result == Exit.stopped.code) == has_write_failed()
+  claim before try_entry { not has_write_failed() }
+
+  // No accrual that's over the limit is recorded or labelled, and a reprint records none.
+  claim before Registers.record(_, _, boxes) {
+    boxes.last - boxes.first < max_boxes and not is_reprint
   }
 
-  // No accrual that's over the limit is recorded or labelled.
-  claim before Registers.record(_, _, boxes) { boxes.last - boxes.first < max_boxes }
   claim before labels.write(_, accrual) { accrual.boxes.last - accrual.boxes.first < max_boxes }
 
-  // An entry that was recorded is added to issued.txt once, and nothing else is.
-  claim after try_entry returned some(accrual) { issued.add(issued_file, accrual) called }
+  // An entry that was recorded is added to issued.txt once. So may a repeat be, but nothing else.
+  claim after try_entry returned some(accrual) {
+    accrual.is_repeat or issued.add(issued_file, accrual) called
+  }
+
   claim before issued.add(file, accrual) {
     file == issued_file and last try_entry returned some(done) and done == accrual
   }
@@ -216,11 +245,13 @@ fn work_through(
   }
 
   // No box gets a label before both files have its number.
-  claim before labels.write(_, accrual) { issued.add(issued_file, accrual) returned _ }
+  claim before labels.write(_, accrual) { keep(_, issued_file, accrual) returned _ }
 
-  // It then gets its labels once, and is reported as done.
+  // It then gets its labels once, unless it's already done, and is reported as done.
   claim after try_entry returned some(accrual) {
-    issued.add failed _ or labels.write(labels_file, accrual) called
+    keep failed _
+      or labels.write(labels_file, accrual) called
+      or was_already_done(accrual, is_reprint)
   }
 
   claim before labels.write(file, accrual) {
@@ -231,28 +262,50 @@ fn work_through(
     labels.write.calls.size < try_entry.calls.count(call => call.result is some(some(_)))
   }
 
+  claim before labels.write(_, accrual) {
+    not accrual.is_repeat or is_reprint or last Progress.is_finished(_, accrual) returned false
+  }
+
   claim after try_entry(_, entry) returned some(accrual) {
-    issued.add failed _
-      or labels.write failed _
-      or io.write_stdout("{summary(entry, accrual)}\n") called
+    has_write_failed()
+      or io.write_stdout(done_line(entry, accrual, false)) called
+      or io.write_stdout(done_line(entry, accrual, true)) called
   }
 
   claim before io.write_stdout(text) {
     last try_entry(_, entry) returned some(accrual)
-      and labels.write(_, accrual) returned _
-      and text == "{summary(entry, accrual)}\n"
+      and ((labels.write(_, accrual) returned _ and text == done_line(entry, accrual, false))
+        or (was_already_done(accrual, is_reprint) and text == done_line(entry, accrual, true)))
   }
 
-  // No two boxes of a collection are labelled with one number, whatever the register answers.
+  // Labels are noted as written only once they are.
+  claim before Progress.finish(_, accrual) { last labels.write(_, accrual) returned _ }
+
+  // No number is labelled for two accruals, and no accession gets labels for two sets of boxes,
+  // whatever the register answers.
   claim before labels.write(_, accrual) {
     every labels.write(_, earlier) returned _ {
-      earlier.collection != accrual.collection or earlier.boxes.last < accrual.boxes.first
+      earlier.collection != accrual.collection
+        or if accrual.number is not none and earlier.number == accrual.number {
+          earlier.boxes == accrual.boxes
+        } else {
+          not shares_a_number(earlier.boxes, accrual.boxes)
+        }
     }
   }
 
-  // Nor with a number that an earlier run put in issued.txt.
+  // The same goes for the accruals that earlier runs put in issued.txt.
   claim before labels.write(_, accrual) {
-    accrual.boxes.first > (issued_before.last_boxes.get(accrual.collection) else 0)
+    has_own_boxes(accrual, issued_before) and has_one_set(accrual, issued_before)
+  }
+
+  // A new accrual is above all of those.
+  claim before labels.write(_, accrual) {
+    accrual.is_repeat
+      or (accrual.boxes.first > (issued_before.last_boxes.get(accrual.collection) else 0)
+        and every labels.write(_, earlier) returned _ {
+          earlier.collection != accrual.collection or earlier.boxes.last < accrual.boxes.first
+        })
   }
 
   // The register is only held to those numbers, and to boxes that this run has labelled.
@@ -263,6 +316,8 @@ fn work_through(
       }
     }
   }
+
+  claim before report_left(_, can_run_again) { can_run_again == not may_have_recorded_unnumbered() }
 
   // The others are listed as left, and only those.
   claim before report_left { try_entry.calls.size == entries.size }
@@ -286,7 +341,11 @@ fn work_through(
   var lines_left = List<Int>(), kept = copy issued_before, can_run_again = true
   for entry in entries {
     invariant every labels.write(_, earlier) returned _ {
-      earlier.boxes.last <= (kept.last_boxes.get(earlier.collection) else 0)
+      kept.entries_of(earlier.collection).has(ledger.entry_for(earlier))
+    }
+
+    invariant every code: Text {
+      every line in issued_before.entries_of(code) { kept.entries_of(code).has(line) }
     }
 
     invariant every code, number in issued_before.last_boxes {
@@ -358,11 +417,15 @@ fn refuse_labels() -> u8 {
 
 fn run(options: Options) -> u8 {
   // It works through the whole of the queue that was named, once it's this run's turn.
-  claim before work_through(_, entries, issued_before, issued_file, labels_file, max_boxes) {
+  claim before work_through(
+    _, entries, issued_before, issued_file, labels_file, max_boxes, is_reprint, noted,
+  ) {
     issued_file == options.issued_file()
       and labels_file == options.labels.path()
       and max_boxes == options.max_boxes
+      and is_reprint == options.reprint
       and io.lock returned _
+      and (last progress.read returned found and identical(found, noted))
       and (last issued.read returned kept and identical(kept, issued_before))
       and any io.read(path) returned contents {
         path == options.queue.path() and entries == queue.entries(contents)
@@ -375,12 +438,17 @@ fn run(options: Options) -> u8 {
     accrual.boxes.last - accrual.boxes.first < options.max_boxes
   }
 
-  // No box is labelled with a number that issued.txt had when this run's turn came, whatever the
-  // register answers.
+  claim if options.reprint { Registers.record never called }
+
+  // No box is labelled with a number that issued.txt had for another accrual when this run's turn
+  // came, whatever the register answers.
+  claim before progress.read(file) { file == options.progress_file() and io.lock returned _ }
   claim before issued.read(file) { file == options.issued_file() and io.lock returned _ }
   claim before labels.write(_, accrual) {
     last issued.read returned kept
-      and accrual.boxes.first > (kept.last_boxes.get(accrual.collection) else 0)
+      and has_own_boxes(accrual, kept)
+      and (accrual.is_repeat
+        or accrual.boxes.first > (kept.last_boxes.get(accrual.collection) else 0))
   }
 
   claim before labels.prepare { labels_would_spoil_an_input(options) returned false }

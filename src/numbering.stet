@@ -12,6 +12,12 @@ pub Span is Shown {
   }
 }
 
+pub spec fn shares_a_number(a: Span, b: Span) -> Bool { a.first <= b.last and b.first <= a.last }
+
+pub spec fn has_box(spans: [Span], box: Int) -> Bool {
+  any span in spans { span.first <= box <= span.last }
+}
+
 // Reads 41-80, or 41 alone.
 pub fn parse_span(word: [u8]) -> Span? {
   (from, to) = word.cut('-')
@@ -22,13 +28,26 @@ pub fn parse_span(word: [u8]) -> Span? {
 }
 
 pub fn Span.overlaps(self, other: Span) -> Bool {
+  claim result == shares_a_number(self, other)
+
   max(@first, other.first) <= min(@last, other.last)
 }
 
 // Returns the runs of this span's numbers that none of the others has, in order.
 pub fn Span.without(self, others: [Span]) -> List<Span> {
+  claim every box: Int {
+    has_box(result, box) == (@first <= box <= @last and not has_box(others, box))
+  }
+
   var left = List<Span>(), next = @first
-  for other in others.sorted_by(span => span.first) {
+  sorted = others.sorted_by(span => span.first)
+  for at, other in sorted {
+    invariant @first <= next <= @last
+    invariant every done in sorted[..at] { done.last < next or done.first > @last }
+    invariant every box: Int {
+      has_box(left, box) == (@first <= box < next and not has_box(sorted, box))
+    }
+
     if other.last < next or other.first > @last { continue }
     if other.first > next { left.push(Span { first: next, last: other.first - 1 }) }
     if other.last >= @last { return left }
@@ -58,8 +77,6 @@ pub fn Numbers.is_consistent(self) -> Bool {
 
   highest(@issued) >= highest(@withdrawn)
 }
-
-spec fn shares_a_number(a: Span, b: Span) -> Bool { a.first <= b.last and b.first <= a.last }
 
 // Returns none if the numbers would be too large for an Int.
 pub fn Numbers.next_boxes(self, count: BoxCount) -> Span? {

@@ -8,7 +8,7 @@
 // skipped, which at worst has some labels written twice.
 import io
 import ./accruals { Accrual }
-import ./numbering { Span, parse_span }
+import ./numbering { Span, has_box, parse_span }
 
 // Its name inside the register's folder.
 pub const file_name = "progress.txt"
@@ -74,10 +74,19 @@ pub fn Progress.started_boxes(self, collection: Str, number: Str) -> Span? {
 
 // A box that was withdrawn when the others got their labels may not be withdrawn now.
 pub fn Progress.is_finished(self, accrual: Accrual) -> Bool {
+  claim result
+    == (accrual.number is some(number)
+      and @labelled.get(AccessionKey { collection: accrual.collection, number }) is some(labelled)
+      and every box in accrual.boxes.first..=accrual.boxes.last {
+        has_box(labelled, box) or has_box(accrual.withdrawn, box)
+      })
+
   number = accrual.number else return false
   labelled =
     @labelled.get(AccessionKey { collection: accrual.collection, number }) else return false
-  accrual.boxes.without(labelled + accrual.withdrawn).is_empty()
+  missing = accrual.boxes.without(labelled + accrual.withdrawn)
+  prove if missing.size > 0 { has_box(missing, missing[0].first) }
+  missing.is_empty()
 }
 
 // Call this only once the labels are on the disk.
