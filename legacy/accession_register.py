@@ -66,8 +66,8 @@ def _span(line):
     return first, last
 
 
-def _accession(line):
-    match line.words:
+def _accession(words):
+    match words[:6]:
         case ["ISSUED", _, _, _, "accrual", word] if word.startswith("[") and word.endswith("]"):
             return word[1:-1]
     return None
@@ -125,9 +125,13 @@ class Register:
         """Says whether an entry is what a kill could leave of the one that record() writes for these boxes."""
         return any(
             line.words[:3] == ["ISSUED", code, f"{first}-{last}"]
-            and f"accrual [{accession}".startswith(" ".join(line.words[4:]))
+            and f"accrual [{accession}".startswith(self._remark(line))
             for line in self._entries[code]
         )
+
+    def _remark(self, line):
+        # Keeping every entry's remark would make a large register a quarter slower to open.
+        return " ".join(map(_decode, self._contents.splitlines()[line.number - 1].split()[4:]))
 
     def record(self, code, first, last, today=None, accession=None):
         """Issues the boxes from first to last. They're on the disk when this returns."""
@@ -205,9 +209,9 @@ class Register:
             if words[0] == "COLLECTION":
                 titles[words[1]] = " ".join(words[2:])
             else:
-                line = _Line(number, words[:6])
+                line = _Line(number, words[:4])
                 entries[words[1]].append(line)
-                if accession := _accession(line):
+                if words[4:5] == ["accrual"] and (accession := _accession(words)):
                     accessions[words[1], accession].append(line)
 
         # An entry with a mistyped code could hold any collection's highest number.

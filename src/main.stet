@@ -199,7 +199,7 @@ spec fn was_already_done(accrual: Accrual, is_reprint: Bool) -> Bool {
 fn work_through(
   register: Register,
   entries: [Entry],
-  issued_before: Ledger,
+  take issued_before: Ledger,
   issued_file: Path,
   labels_file: Path,
   max_boxes: BoxCount,
@@ -338,17 +338,18 @@ fn work_through(
     }
   }
 
-  var lines_left = List<Int>(), kept = copy issued_before, can_run_again = true
+  spec at_first = issued_before
+  var lines_left = List<Int>(), kept = issued_before, can_run_again = true
   for entry in entries {
     invariant every labels.write(_, earlier) returned _ {
       kept.entries_of(earlier.collection).has(ledger.entry_for(earlier))
     }
 
     invariant every code: Text {
-      every line in issued_before.entries_of(code) { kept.entries_of(code).has(line) }
+      every line in at_first.entries_of(code) { kept.entries_of(code).has(line) }
     }
 
-    invariant every code, number in issued_before.last_boxes {
+    invariant every code, number in at_first.last_boxes {
       number <= (kept.last_boxes.get(code) else 0)
     }
 
