@@ -206,6 +206,7 @@ fn was_recorded(register: Register, code: Str, boxes: Span, number: Str?) -> Boo
   claim if succeeds {
     last look_up(_, code) returned found
       and highest(found.numbers.issued) == if result { boxes.last } else { boxes.first - 1 }
+      and (not result or number is none or any entry in found.entries { entry.boxes == boxes })
   }
 
   // It's left in doubt only if the register gives no answer, or one that fits neither outcome.
