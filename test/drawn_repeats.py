@@ -102,9 +102,9 @@ def check_run(rng, labelled):
             assert words in reasons[f"line {at}"], (words, run.stderr)
 
     assert (run.stdout.splitlines(), run.returncode) == (done, int(len(done) < len(queue))), (done, run)
-    assert not run.returncode or run.stderr.endswith("can be run again.\n" if can_run_again else "others again.\n")
-    assert (read_lines(REGISTER), read_lines(ISSUED)) == (model.register, model.issued)
-    assert LABELS.read_text().splitlines() == model.labels
+    assert not run.returncode or run.stderr.endswith("can be run again.\n" if can_run_again else "others again.\n"), run
+    assert (read_lines(REGISTER), read_lines(ISSUED)) == (model.register, model.issued), run
+    assert LABELS.read_text().splitlines() == model.labels, run
     return model.labels
 
 
