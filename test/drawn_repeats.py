@@ -91,7 +91,7 @@ def check_run(rng, labelled):
     run = subprocess.run(command, capture_output=True, text=True, timeout=60)
 
     done, reasons = [], dict(line.split(": ", 1) for line in run.stderr.splitlines() if line.startswith("line "))
-    can_run_again = True
+    left, can_run_again = [], True
     for at, (code, count, accession) in enumerate(queue, 1):
         boxes, words = model.do(code, count, accession, is_reprint)
         reached[words.rstrip("0123456789")] += 1
@@ -100,9 +100,12 @@ def check_run(rng, labelled):
             can_run_again &= accession is not None
         else:
             assert words in reasons[f"line {at}"], (words, run.stderr)
+            left.append(str(at))
 
     assert (run.stdout.splitlines(), run.returncode) == (done, int(len(done) < len(queue))), (done, run)
-    assert not run.returncode or run.stderr.endswith("can be run again.\n" if can_run_again else "others again.\n"), run
+    advice = "The queue can be run again." if can_run_again else "Don't queue the others again."
+    closing = [f"accrue: every line is done except {', '.join(left)}. {advice}"] if left else []
+    assert [line for line in run.stderr.splitlines() if line.startswith("accrue: every")] == closing, run
     assert (read_lines(REGISTER), read_lines(ISSUED)) == (model.register, model.issued), run
     assert LABELS.read_text().splitlines() == model.labels, run
     return model.labels
