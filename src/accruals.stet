@@ -372,6 +372,7 @@ pub fn settle(
   // Only a new accession is recorded, and never in a reprint.
   claim never uses Registers.record except [accrue]
   claim accrue.calls.size <= 1
+  claim before find(_, _, given) { identical(given, kept) }
   claim before accrue(_, sent, last_boxes) {
     sent == accession
       and last_boxes == kept.last_boxes

@@ -308,6 +308,16 @@ fn work_through(
         })
   }
 
+  // Each entry is compared with every line that issued.txt had, and every one that it has gained.
+  claim before try_entry(_, _, given) {
+    (every code: Text {
+      every line in issued_before.entries_of(code) { given.entries_of(code).has(line) }
+    })
+      and every issued.add(_, added) returned _ {
+        given.entries_of(added.collection).has(ledger.entry_for(added))
+      }
+  }
+
   // The register is only held to those numbers, and to boxes that this run has labelled.
   claim before try_entry(_, _, given) {
     every code, number in given.last_boxes {
