@@ -1,7 +1,10 @@
 # Notes
 
 ## Open questions
-None.
+- Is it all right to refuse a line such as `MS-12 2 -- [2027.014] second part`, which has no accession
+  number but whose remark's first word is one in brackets? Written as typed, its line would read
+  `accrual [2027.014]` and be that accession's, which breaks rules 7 and 10. So it's refused for now.
+  `[c.1962]` is refused too, but `[sic]` and `see [2027.014]` aren't.
 
 ## Rules that must always hold
 1. No box number is issued twice in a collection, even if the register crashes.
@@ -22,6 +25,8 @@ None.
     had a label written. A kill may cause a label to be written twice, but never skipped.
 12. With `--reprint`, the register never changes.
 13. Every line of issued.txt is fit to copy back into the register.
+14. When a new accrual is reported done, its remark is on its line in both files, even if the register
+    crashed just after writing it.
 
 ## Other rules
 - A collection's code is one word, and its case matters. Its first box is number 1.
@@ -30,14 +35,20 @@ None.
 - A line of the queue that can't be understood, or whose numbers would pass 2^63 - 1, is refused
   like one for zero boxes.
 - A queue's lines end in LF or CR LF. A line with a lone CR inside is refused, even a comment.
+- `--` starts a remark only as a word of its own, just after the count or the accession number. With
+  nothing after it, the line is refused, even a repeat or a reprint.
+- A form feed at the end of a queue's line is dropped, even from a remark.
 - A call that crashes the register is tried once more, and then its entry is given up.
 - If the register crashes while recording and then can't say whether it did, the entry is reported
-  as not confirmed, with the numbers to look for, and gets no labels.
+  as not confirmed, with the numbers to look for, and gets no labels. So is one with a remark, if
+  the register then has its boxes without the whole remark.
 - A write to the register that fails is undone, unless a cataloguer has added to the file meanwhile.
   It's then left there, and handled like a crash while recording.
 - If the command itself is killed, the accrual after the last one that it printed may be in the
   register without all of its labels. Its numbers stay used. If its entry was cut short before the
   end of the date, that's an entry that can't be read, which a cataloguer has to mend.
+- A remark that a crash or a kill cut short stays so until it's mended by hand, since a repeat's
+  remark is ignored.
 - An accession that was started and isn't in either file is held up while the register has a line
   for just its boxes whose remark is missing, or is only the start of `accrual [2027.014]`, unless
   issued.txt has those boxes. A kill may have cut its line short, so a cataloguer has to settle it.
