@@ -121,20 +121,26 @@ class Register:
         """Returns (first, last, date) for each entry of an accession, as collection() last read the file."""
         return [(*_span(line), line.words[3]) for line in self._accessions.get((code, accession), [])]
 
+    def remarks_on(self, code, first, last):
+        """Returns all that follows the date, on each entry that begins as record()'s does for these boxes."""
+        return [_decode(remark) for remark in self._remarks(code, first, last)]
+
     def may_be_cut_short(self, code, first, last, accession):
         """Says whether an entry is what a kill could leave of the one that record() writes for these boxes."""
-        return any(
-            line.words[:3] == ["ISSUED", code, f"{first}-{last}"]
-            and f"accrual [{accession}".startswith(self._remark(line))
-            for line in self._entries[code]
-        )
+        start = f"accrual [{accession}".encode()
+        return any(start.startswith(b" ".join(remark.split())) for remark in self._remarks(code, first, last))
 
-    def _remark(self, line):
+    def _remarks(self, code, first, last):
         # Keeping every entry's remark would make a large register a quarter slower to open.
-        return " ".join(map(_decode, self._contents.splitlines()[line.number - 1].split()[4:]))
+        for line in self._entries[code]:
+            if line.words[:3] == ["ISSUED", code, f"{first}-{last}"]:
+                yield b"".join(self._contents.splitlines()[line.number - 1].split(maxsplit=4)[4:])
 
-    def record(self, code, first, last, today=None, accession=None):
-        """Issues the boxes from first to last. They're on the disk when this returns."""
+    def record(self, code, first, last, today=None, accession=None, remark=None):
+        """Issues the boxes from first to last. They're on the disk when this returns.
+
+        Any remark ends the line as it's given, so it mustn't have a line ending or pass for an accession number.
+        """
         collection = self.collection(code)
         if collection is None:
             raise RegisterError(f"there's no collection {code}")
@@ -148,6 +154,8 @@ class Register:
         words = ["ISSUED", code, f"{first}-{last}", today.isoformat(), "accrual"]
         if accession:
             words.append(f"[{accession}]")
+        if remark:
+            words.append(remark)
         version = self._append(f"{' '.join(words)}\n".encode())
 
         lines = self._entries[code]

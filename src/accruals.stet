@@ -192,7 +192,7 @@ fn find(register: Register, accession: Accession, kept: Ledger, noted: Progress)
 fn try_to_record(register: Register, code: Str, boxes: Span, date: Date, number: Str?) -> Bool {
   claim Registers.record.calls.size <= 1
 
-  tasks.isolated(() => register.record(code, boxes, date, number)) catch failure {
+  tasks.isolated(() => register.record(code, boxes, date, number, none)) catch failure {
     if failure is RegisterError(e) { fail Problem.register_error(e.message) }
     note_crash(code)
     return false

@@ -83,7 +83,7 @@ test "numbers that were recorded but not confirmed aren't issued again" {
 
 test "somebody else's numbers aren't taken for this accrual's" {
   register = sample_register()
-  register.record("MS-12", span(41, 50), sample_date, none)
+  register.record("MS-12", span(41, 50), sample_date, none, none)
   expect was_recorded(register, "MS-12", span(41, each(45, 60)), none) fails :unconfirmed(_)
   expect was_recorded(register, "MS-12", span(41, 50), "27.1") fails :unconfirmed(_)
 }

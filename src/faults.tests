@@ -37,8 +37,15 @@ pub CrashingRegisters is Registers {
     with_next_fault(() => register.look_up(code, number, started))
   }
 
-  fn record(self, register: Register, code: Str, boxes: Span, date: Date, number: Str?)
-      fails RegisterError {
-    with_next_fault(() => register.record(code, boxes, date, number))
+  fn record(
+    self,
+    register: Register,
+    code: Str,
+    boxes: Span,
+    date: Date,
+    number: Str?,
+    remark: Str?,
+  ) fails RegisterError {
+    with_next_fault(() => register.record(code, boxes, date, number, remark))
   }
 }

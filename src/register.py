@@ -41,11 +41,13 @@ class Register:
         entries = [Entry(Span(first, last), date) for first, last, date in self._register.entries_for(code, number)]
         is_cut_short = (
             started is not None
+            and number is not None
             and not entries
             and self._register.may_be_cut_short(code, started.first, started.last, number)
         )
-        return Collection(found.title, numbers, datetime.date.today(), entries, is_cut_short)
+        remarks = [] if started is None else self._register.remarks_on(code, started.first, started.last)
+        return Collection(found.title, numbers, datetime.date.today(), entries, is_cut_short, remarks)
 
-    def record(self, code: str, boxes: Span, date: datetime.date, number: str | None) -> None:
+    def record(self, code: str, boxes: Span, date: datetime.date, number: str | None, remark: str | None) -> None:
         with reporting_errors():
-            self._register.record(code, boxes.first, boxes.last, date, number)
+            self._register.record(code, boxes.first, boxes.last, date, number, remark)

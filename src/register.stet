@@ -17,6 +17,7 @@ pub data Collection {
   entries: List<Entry> = [],  // those of the accession number that was asked about
   // It has none, but the line for its started boxes may be part of one.
   is_cut_short: Bool = false,
+  remarks: List<Text> = [],  // all that follows the date, on each ISSUED line for the started boxes
 }
 
 // The register didn't do what it was asked, and its file is as it was.
@@ -33,6 +34,7 @@ pub port Registers {
     guarded claim if succeeds and result is some(found) { found.numbers.is_consistent() }
 
   // Fails unless the boxes come just after the collection's highest number, and any accession
-  // number is new to it.
-  Register.record(self, code: Str, boxes: Span, date: Date, number: Str?) keeps fails RegisterError
+  // number is new to it. Any remark goes at the end of the line.
+  Register.record(self, code: Str, boxes: Span, date: Date, number: Str?, remark: Str?) keeps
+    fails RegisterError
 }

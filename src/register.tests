@@ -19,17 +19,25 @@ test "the register reports issued and withdrawn numbers" {
 
 test "numbers are recorded only once" {
   register = sample_register()
-  register.record("SOC-3", span(8, 9), sample_date, none)
+  register.record("SOC-3", span(8, 9), sample_date, none, none)
   expect register.look_up("SOC-3", none, none)?.numbers.issued == [span(1, 4), span(7, 9)]
-  expect register.record("SOC-3", span(8, 9), sample_date, none) fails RegisterError { .. }
+  expect register.record("SOC-3", span(8, 9), sample_date, none, none) fails RegisterError { .. }
 }
 
 test "the register reports an accession's entries, in its own collection" {
   register = sample_register()
-  register.record("SOC-3", span(8, 9), sample_date, "27.1")
+  register.record("SOC-3", span(8, 9), sample_date, "27.1", none)
   expect register.look_up("SOC-3", "27.1", none)?.entries
     == [Entry { boxes: span(8, 9), date: "2026-12-31" }]
   expect register.look_up("MS-12", "27.1", none)?.entries == []
+}
+
+test "a line's remark is reported whole, when its boxes are asked about" {
+  register = sample_register()
+  remark = each("don de la Société", "a\u{0}b\u{b}c\u{c}d\u{85}e\u{2028}f\u{a0}")
+  register.record("SOC-3", span(8, 9), sample_date, "27.1", remark)
+  expect register.look_up("SOC-3", none, span(8, 9))?.remarks == ["accrual [27.1] {remark}"]
+  expect register.look_up("SOC-3", none, span(8, 8))?.remarks == []
 }
 
 test "a missing register can't be opened" {

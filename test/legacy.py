@@ -226,6 +226,34 @@ class Accessions(unittest.TestCase):
             self.assertFalse(register(entry).may_be_cut_short("A", 1, 40, "27.1"), entry)
 
 
+class Remarks(unittest.TestCase):
+    def test_a_remark_ends_the_line(self):
+        book, date = register(), datetime.date(2026, 12, 31)
+        book.record("A", 1, 2, date, remark="don de la Société -- shelf # 3")
+        book.record("A", 3, 3, date, "27.1", "[27.2] came with it")
+        self.assertEqual(FILE.read_bytes().decode().splitlines()[1:], [
+            "ISSUED A 1-2 2026-12-31 accrual don de la Société -- shelf # 3",
+            "ISSUED A 3-3 2026-12-31 accrual [27.1] [27.2] came with it",
+        ])
+        for opened in [book, Register(FILE)]:
+            self.assertEqual(opened.remarks_on("A", 1, 2), ["accrual don de la Société -- shelf # 3"])
+            self.assertEqual(opened.entries_for("A", "27.1"), [(3, 3, "2026-12-31")])
+            self.assertEqual(opened.entries_for("A", "27.2"), [])
+
+    def test_only_an_issue_of_just_those_boxes_is_reported(self):
+        book = register("COLLECTION B\nISSUED B 1-2 n.d. a\nISSUED A 1-3 n.d. b\nWITHDRAWN A 1-2 n.d. c\nISSUED A 1-2 n.d.\n")
+        self.assertEqual(book.remarks_on("A", 1, 2), [""])
+
+    def test_a_remark_that_was_cut_short_is_never_read_as_whole(self):
+        register().record("A", 1, 40, remark="la Société")
+        whole = FILE.read_bytes()
+        for end in range(whole.index(b" accrual"), len(whole) + 1):
+            FILE.write_bytes(whole[:end])
+            book = Register(FILE)
+            self.assertEqual(book.collection("A").issued, [(1, 40)])
+            self.assertEqual(book.remarks_on("A", 1, 40) == ["accrual la Société"], end >= len(whole) - 1, end)
+
+
 class EditsDuringAWrite(unittest.TestCase):
     """A cataloguer takes no lock, so their line can arrive at any point."""
 
@@ -379,11 +407,11 @@ class Glue(unittest.TestCase):
         register()
         book, boxes = glue["Register"].open(".", FILE.name), mock.Mock(first=1, last=5)
         with failing_sync():
-            self.assertRaises(self.StetError, book.record, "A", boxes, datetime.date.today(), None)
+            self.assertRaises(self.StetError, book.record, "A", boxes, datetime.date.today(), None, None)
 
         book.look_up("A", None, None)
         with failing_sync(), mock.patch("os.ftruncate", side_effect=OSError(errno.EROFS, "Read-only file system")):
-            self.assertRaises(OSError, book.record, "A", boxes, datetime.date.today(), None)
+            self.assertRaises(OSError, book.record, "A", boxes, datetime.date.today(), None, None)
         self.assertIn("ISSUED A 1-5 ", FILE.read_text())
 
 
