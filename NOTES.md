@@ -37,7 +37,7 @@
 - A queue's lines end in LF or CR LF. A line with a lone CR inside is refused, even a comment.
 - `--` starts a remark only as a word of its own, just after the count or the accession number. With
   nothing after it, the line is refused, even a repeat or a reprint.
-- A form feed at the end of a queue's line is dropped, even from a remark.
+- A form feed at either end of a remark is dropped, like a space.
 - A call that crashes the register is tried once more, and then its entry is given up.
 - If the register crashes while recording and then can't say whether it did, the entry is reported
   as not confirmed, with the numbers to look for, and gets no labels. So is one with a remark, if

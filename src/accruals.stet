@@ -20,6 +20,7 @@ pub type Accrual {
   pub readonly boxes: Span,
   pub readonly date: Text,                  // as it is on the register's line
   pub readonly number: Text?,               // its accession number
+  pub readonly remark: Text? = none,        // from the queue. A repeat has none.
   pub readonly withdrawn: List<Span> = [],  // A new accrual has none of these among its boxes.
   pub readonly is_repeat: Bool = false,     // The register had it already.
 }
@@ -189,10 +190,17 @@ fn find(register: Register, accession: Accession, kept: Ledger, noted: Progress)
 }
 
 // Returns false if the register crashed.
-fn try_to_record(register: Register, code: Str, boxes: Span, date: Date, number: Str?) -> Bool {
+fn try_to_record(
+  register: Register,
+  code: Str,
+  boxes: Span,
+  date: Date,
+  number: Str?,
+  remark: Str?,
+) -> Bool {
   claim Registers.record.calls.size <= 1
 
-  tasks.isolated(() => register.record(code, boxes, date, number, none)) catch failure {
+  tasks.isolated(() => register.record(code, boxes, date, number, remark)) catch failure {
     if failure is RegisterError(e) { fail Problem.register_error(e.message) }
     note_crash(code)
     return false
@@ -227,7 +235,7 @@ fn was_recorded(register: Register, code: Str, boxes: Span, number: Str?) -> Boo
   true
 }
 
-fn record(register: Register, code: Str, boxes: Span, date: Date, number: Str?) {
+fn record(register: Register, code: Str, boxes: Span, date: Date, number: Str?, remark: Str?) {
   claim before Registers.record(_, _, _, sent_date, sent_number) {
     sent_date == date and sent_number == number
   }
@@ -251,7 +259,7 @@ fn record(register: Register, code: Str, boxes: Span, date: Date, number: Str?) 
   }
 
   for _ in 0..max_tries {
-    if try_to_record(register, code, boxes, date, number)
+    if try_to_record(register, code, boxes, date, number, remark)
         or was_recorded(register, code, boxes, number) {
       return
     }
@@ -351,13 +359,14 @@ fn accrue(
   }
 
   date = collection.as_of
-  record(register, accession.collection, boxes, date, accession.number)
+  record(register, accession.collection, boxes, date, accession.number, accession.remark)
   Accrual {
     collection: accession.collection,
     title: collection.title,
     boxes,
     date: "{date}",
     number: accession.number,
+    remark: accession.remark,
   }
 }
 

@@ -12,8 +12,16 @@ pub fn sample_accrual(
   first: BoxNumber,
   last: BoxNumber,
   number: Str? = none,
+  remark: Str? = none,
 ) -> Accrual {
-  Accrual { collection: code, title: "", boxes: span(first, last), date: "{sample_date}", number }
+  Accrual {
+    collection: code,
+    title: "",
+    boxes: span(first, last),
+    date: "{sample_date}",
+    number,
+    remark,
+  }
 }
 
 pub fn sample_repeat(take withdrawn: List<Span>) -> Accrual {

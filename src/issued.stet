@@ -4,6 +4,7 @@ import io
 import ./accruals { Accrual }
 import ./ledger { Entry, Ledger }
 import ./numbering { parse_span }
+import ./register
 
 // Its name inside the register's folder.
 pub const file_name = "issued.txt"
@@ -14,7 +15,7 @@ type Line = skipped | entry(code: Text, Entry) | unreadable
 
 // Lines, words, boxes and dates are read as legacy/accession_register.py reads them.
 const line_ends = ascii_set("\r\n")
-const spaces = ascii_set(" \t\u{b}\u{c}")
+pub const spaces = ascii_set(" \t\u{b}\u{c}")
 
 fn is_date(word: [u8]) -> Bool {
   shape = word.map(byte => if byte.is_digit() { u8('0') } else { byte })
@@ -90,7 +91,7 @@ pub fn read(path: Path) -> Ledger {
 }
 
 fn line_for(accrual: Accrual) -> Text {
-  remark = if accrual.number is some(number) { "accrual [{number}]" } else { "accrual" }
+  remark = register.full_remark(accrual.number, accrual.remark)
   "ISSUED {accrual.collection} {accrual.boxes.first}-{accrual.boxes.last} {accrual.date} {remark}\n"
 }
 

@@ -1,6 +1,7 @@
 import system { FakeDisk }
 import ./accruals { LastBoxes, sample_accrual }
 import ./numbering { Span, span }
+import ./queue
 
 with Fs, Disk, FileInfo, FileControl = FakeDisk.new()
 
@@ -83,6 +84,40 @@ test "any accrual's line reads back" (boxes: Span) {
   add("issued.txt", sample_accrual("Zürich-1", boxes.first, boxes.last, number))
   expect (read("issued.txt").last_boxes.get("Zürich-1") else 0) == boxes.last
   expect read("issued.txt").entries_of("Zürich-1") == [Entry { boxes, number }]
+}
+
+table Piece | typed: Str {
+  bracketed | "[27.1]"
+  open      | "["
+  number    | "27.1"
+  close     | "]"
+  dashes    | "--"
+  hash      | "#"
+  word      | "é"
+  space     | " "
+  tab       | "\t"
+  vertical  | "\u{b}"
+  form_feed | "\u{c}"
+  lone_cr   | "\r"
+  separator | "\u{2028}"
+  entry     | "ISSUED A 99 n.d."
+}
+
+test "no remark that the queue accepts changes what its line says" (pieces: List<Piece>) {
+  typed = pieces.map(piece => piece.typed).join("")
+  entry = queue.Entry { line_number: 1, text: "A 2 {each("", "27.2")} -- {typed}" }
+  accession = entry.accession(2) catch _ { return }
+  line = line_for(sample_accrual("A", 3, 4, accession.number, accession.remark))
+  [found] = ledger_of(parse(line)).entries_of("A") else panic("it isn't one entry")
+  expect found.boxes == span(3, 4)
+
+  // Its brackets may hold a word that's nobody's accession number, as in [sic].
+  if found.number != accession.number {
+    expect accession.number is none
+    word = found.number else panic("the two differ")
+    later = queue.Entry { line_number: 2, text: "A 2 {word}" }.accession(2) catch _ { return }
+    expect later.number is none
+  }
 }
 
 // A failure that can't be undone leaves what a kill at that point would.

@@ -27,7 +27,7 @@ claim before work_through { work_through never called }
 
 // Numbers the boxes of each accession in the queue, records them and writes their labels.
 data Options {
-  queue: cli.File,  // has a line such as "MS-12 40 2027.014" for each accession
+  queue: cli.File,  // has a line such as "MS-12 40 2027.014 -- a remark" for each accession
   register: cli.File,  // the folder that has register.txt, where the command keeps its records too
   labels: cli.File,  // gets a line added for each new box
   max_boxes: BoxCount = 1000,  // refuse a line that asks for more boxes than this

@@ -567,3 +567,52 @@ test "nor can it be if such a line wasn't confirmed" with scenarios {
     expect errors.ends_with(if is_numbered { "can be run again.\n" } else { "the others again.\n" })
   })
 }
+
+// Returns what follows the date on each line of issued.txt.
+fn issued_remarks() -> List<Text> {
+  (read_file(issued_path) else "").lines().map(line => Text(line.words_n(5)[4]))
+}
+
+test "a remark goes into the register and issued.txt, but not the labels or the report"
+    with scenarios {
+  with_tool(() => {
+    expect run_queue("NEW-1 1 2027.014 -- gift of the Brandts\nNEW-1 1 -- bay 4\nNEW-1 1\n")
+      == CommandResult { stdout: "line 1: NEW-1 box 1\nline 2: NEW-1 box 2\nline 3: NEW-1 box 3\n" }
+    expect Registers.record.calls.map(call => call.args.remark)
+      == ["gift of the Brandts", "bay 4", none]
+    expect issued_remarks()
+      == ["accrual [2027.014] gift of the Brandts", "accrual bay 4", "accrual"]
+    expect read_file("labels") == """
+      NEW-1\tBox 1\tParish Magazines\t2027.014
+      NEW-1\tBox 2\tParish Magazines
+      NEW-1\tBox 3\tParish Magazines
+
+      """
+  })
+}
+
+test "a repeat's or a reprint's remark is ignored" with scenarios {
+  with_tool(() => {
+    answer_with(2, [by_hand(41, 42)])
+    expect run_queue("MS-12 2 27.1 -- bay 7", each("", "--reprint"))
+      == CommandResult { stdout: "line 1: MS-12 boxes 41-42, labels written: 2\n" }
+    expect run_queue("MS-12 2 27.1 -- bay 8")
+      == CommandResult { stdout: "line 1: MS-12 boxes 41-42, already done\n" }
+    expect Registers.record never called
+    expect read_file(issued_path) == "ISSUED MS-12 41-42 c.1962 accrual [27.1]\n"
+  })
+}
+
+test "a remark that's missing, or passes for an accession number, changes nothing" with scenarios {
+  with_tool(() => {
+    expect run_queue("MS-12 2 --\nMS-12 2 -- [27.1] part 2\nMS-12 2 27.1") == CommandResult {
+      exit_code: 1,
+      stdout: "line 3: MS-12 boxes 41-42\n",
+      stderr: "line 1: refused: expected a remark after --\n"
+        + "line 2: refused: the register would take the remark's first word for this accrual's "
+        + "accession number. If it is, put it before the --, without brackets. If not, start with "
+        + "another word\n"
+        + "accrue: every line is done except 1, 2. The queue can be run again.\n",
+    }
+  })
+}

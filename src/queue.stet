@@ -1,8 +1,9 @@
-// Reads the day's queue, which has a line such as `MS-12 40 2027.014` for each accession.
+// Reads the day's queue, which has a line such as `MS-12 40 2027.014 -- gift` for each accession.
+import ./issued
 import ./numbering { BoxCount }
 
 // Without an accession number, it's a new delivery every time that it's queued.
-pub data Accession { collection: Text, count: BoxCount, number: Text? = none }
+pub data Accession { collection: Text, count: BoxCount, number: Text? = none, remark: Text? = none }
 
 pub type Mistake =
   | not_utf8
@@ -12,6 +13,8 @@ pub type Mistake =
   | zero_boxes
   | over_limit(BoxCount)
   | not_an_accession_number
+  | empty_remark
+  | remark_passes_for_a_number
 
 pub fn Mistake.message(self) -> Text {
   match self {
@@ -24,6 +27,10 @@ pub fn Mistake.message(self) -> Text {
     :not_an_accession_number =>
       "only an accession number, such as 2027.014, can follow the box count."
         + " It has ASCII letters, digits and the marks . - /, with at least one digit and one mark"
+    :empty_remark => "expected a remark after --"
+    :remark_passes_for_a_number =>
+      "the register would take the remark's first word for this accrual's accession number."
+        + " If it is, put it before the --, without brackets. If not, start with another word"
   }
 }
 
@@ -77,40 +84,91 @@ fn is_accession_number(word: [u8]) -> Bool {
     and word.any(is_mark)
 }
 
+// Returns the position of the `--` that starts a remark. It can't stand for the code or the count.
+fn find_dashes(words: [Str]) -> Int? {
+  if words.size > 2 and words[2] == "--" { return 2 }
+  if words.size > 3 and words[3] == "--" { return 3 }
+  none
+}
+
+const blanks = ascii_set(" \t")
+
+fn remark_after(line: Str, dashes: Int) -> Text {
+  rest = line.words_n(dashes + 2)[dashes + 1]
+  rest.split_in(blanks).filter(part => not part.is_empty()).join(" ")
+}
+
+// Says whether `accrual` and then this remark would be read as some accession's line.
+fn passes_for_a_number(remark: Str) -> Bool {
+  first = remark.split_in(issued.spaces).first_where(word => not word.is_empty())
+  first?.strip_prefix("[")?.strip_suffix("]") is some(inside) and is_accession_number(inside)
+}
+
 spec fn follows_the_pattern(word: [u8]) -> Bool {
   (every byte in word { byte is 'a'..='z' | 'A'..='Z' | '0'..='9' | '.' | '-' | '/' })
     and (any byte in word { byte is '0'..='9' })
     and (any byte in word { byte is '.' | '-' | '/' })
 }
 
+// The words before any remark.
+spec fn head_of(line: Str) -> [Str] {
+  words = line.words().list()
+  match words {
+    [_, _, "--", ..] => words[..2]
+    [_, _, _, "--", ..] => words[..3]
+    else => words
+  }
+}
+
+spec fn has_dashes(line: Str) -> Bool { head_of(line).size < line.words().list().size }
+
 spec fn asks_for_boxes(text: [u8], max_boxes: Int) -> Bool {
   text.utf8() is some(line)
     and not line.has('\r')
-    and line.words().list() is [_, digits] | [_, digits, _]
-    and (if line.words().list() is [_, _, word] { follows_the_pattern(word) })
+    and head_of(line) is [_, digits] | [_, digits, _]
+    and (if head_of(line) is [_, _, word] { follows_the_pattern(word) })
     and digits.parse_digits(10) is some(count)
     and 1 <= count <= max_boxes
+    and line.words().list().size != head_of(line).size + 1
 }
 
 pub fn Entry.accession(self, max_boxes: BoxCount) -> Accession {
   // It's accepted just if it has a code, a count from 1 to the limit and at most an accession
-  // number, and is read as written.
-  claim succeeds == asks_for_boxes(@text, max_boxes)
+  // number, and then nothing or `--` and more, and is read as written. The one exception is a
+  // remark that would give an accession number to an accrual that has none.
+  claim succeeds == (asks_for_boxes(@text, max_boxes) and passes_for_a_number never returned true)
+  claim before passes_for_a_number(remark) {
+    @text.utf8() is some(line) and head_of(line).size == 2 and remark_after(line, 2) returned remark
+  }
+
   claim if succeeds {
     @text.utf8() is some(line)
-      and line.words().list() is [code, digits, ..]
+      and head_of(line) is [code, digits, ..]
       and result.collection == code
       and digits.parse_digits(10) == result.count
-      and if line.words().list() is [_, _, word] {
+      and if head_of(line) is [_, _, word] {
         result.number is some(number) and number == word
       } else {
         result.number is none
       }
   }
 
+  claim if succeeds {
+    @text.utf8() is some(line)
+      and if result.remark is some(remark) {
+        has_dashes(line)
+          and remark_after(line, head_of(line).size) returned remark
+          and (result.number is not none or passes_for_a_number(remark) returned false)
+      } else {
+        not has_dashes(line)
+      }
+  }
+
   line = @text.utf8() else fail Mistake.not_utf8
   if line.has('\r') { fail Mistake.lone_return }
-  words = line.words().list()
+  all_words = line.words().list()
+  dashes = find_dashes(all_words)
+  words = all_words[..(dashes else all_words.size)]
   if words.size is not 2 | 3 { fail Mistake.wrong_shape }
   digits = words[1]
   if not digits.bytes.all(byte => byte.is_digit()) { fail Mistake.not_a_count }
@@ -118,5 +176,11 @@ pub fn Entry.accession(self, max_boxes: BoxCount) -> Accession {
   if number > max_boxes { fail Mistake.over_limit(max_boxes) }
   count = BoxCount.of(number) else fail Mistake.zero_boxes
   if words.size == 3 and not is_accession_number(words[2]) { fail Mistake.not_an_accession_number }
-  Accession { collection: words[0], count, number: words.get(2) }
+  if dashes == all_words.size - 1 { fail Mistake.empty_remark }
+  remark = dashes.map(at => remark_after(line, at))
+  if words.size == 2 and remark is some(text) and passes_for_a_number(text) {
+    fail Mistake.remark_passes_for_a_number
+  }
+
+  Accession { collection: words[0], count, number: words.get(2), remark }
 }

@@ -39,6 +39,46 @@ test "any other third word is refused" {
   expect read("MS-12 40 {word}") fails :not_an_accession_number
 }
 
+test "a remark follows the count, or the accession number" {
+  expect read("SOC-3 1 -- found in the boathouse")
+    == Accession { collection: "SOC-3", count: 1, remark: "found in the boathouse" }
+  expect read("MS-12 40 2027.014 -- gift")
+    == Accession { collection: "MS-12", count: 40, number: "2027.014", remark: "gift" }
+}
+
+test "a remark is read as it was typed" {
+  remark = each("don de la Société, bay 4", "# 3", "--", "-- a -- b", "27.1", "a\u{a0}\u{b}\u{c}b")
+  expect read("MS-12 2 {each("", "27.1")} -- {remark}").remark == remark
+}
+
+test "its spaces and tabs are tidied" {
+  expect read("MS-12\t2\t--\t bay 4  -- \t shelf\t# 3 \t").remark == "bay 4 -- shelf # 3"
+}
+
+test "a -- with nothing after it is refused" {
+  expect read(each("MS-12 2 --", "MS-12 2 2027.020 -- \t")) fails :empty_remark
+}
+
+test "only the word --, just after the count or the accession number, starts a remark" {
+  expect read(
+    each("MS-12 2 gift of the family", "MS-12 2 27.1 my -- gift", "MS-12 2 --- gift")
+  ) fails :wrong_shape
+  expect read(each("MS-12 2 --gift", "MS-12 2 boxes -- gift")) fails :not_an_accession_number
+  expect read(each("MS-12 -- 2", "MS-12 -- 2 -- gift")) fails :not_a_count
+  expect read("-- 2") == Accession { collection: "--", count: 2 }
+}
+
+test "a remark can't pass for the accession number of a line that has none" {
+  remark = each("[27.1]", "[27.1] second part", "[c.1962]\tx", "\u{b}[27.1]", "[27.1]\u{c}x")
+  expect read("MS-12 2 -- {remark}") fails :remark_passes_for_a_number
+  expect read("MS-12 2 27.2 -- {remark}").number == "27.2"
+}
+
+test "any other brackets are part of the remark" {
+  remark = each("[sic] gift", "[1962]", "[]", "see [27.1]", "[27.1], part 2", "[27.1 too]", "\u{b}")
+  expect read("MS-12 2 -- {remark}").remark == remark
+}
+
 test "any count is read as it was written" (count: BoxCount) {
   expect read("MS-12 {count}").count == count
 }
