@@ -10,7 +10,7 @@ import ./ledger { Ledger }
 import ./numbering { BoxNumber, Span, highest, shares_a_number }
 import ./progress { Progress }
 import ./queue { Accession }
-import ./register { Collection, Register, RegisterError, Registers }
+import ./register { Collection, Register, RegisterError, Registers, full_remark }
 import ./repeats { Disagreement }
 
 // Only this module can make one, so nothing else can get labels.
@@ -209,12 +209,18 @@ fn try_to_record(
   true
 }
 
-// A crash may come before or after the entry is written, and only the register can say which.
-fn was_recorded(register: Register, code: Str, boxes: Span, number: Str?) -> Bool {
+// A crash may come before or after the entry is written, and only the register can say which. It
+// may also come part of the way through the remark.
+fn was_recorded(register: Register, code: Str, boxes: Span, number: Str?, remark: Str?) -> Bool {
   claim if succeeds {
     last look_up(_, code) returned found
       and highest(found.numbers.issued) == if result { boxes.last } else { boxes.first - 1 }
       and (not result or number is none or any entry in found.entries { entry.boxes == boxes })
+  }
+
+  claim if succeeds and result and remark is not none {
+    last look_up(_, code, number, boxes) returned found
+      and found.remarks.has(full_remark(number, remark))
   }
 
   // It's left in doubt only if the register gives no answer, or one that fits neither outcome.
@@ -222,16 +228,18 @@ fn was_recorded(register: Register, code: Str, boxes: Span, number: Str?) -> Boo
     look_up(_, code) failed _ or any look_up(_, asked) returned found {
       asked == code
         and (highest(found.numbers.issued) != boxes.last
-          or (number is not none and not found.entries.any(entry => entry.boxes == boxes)))
+          or (number is not none and not found.entries.any(entry => entry.boxes == boxes))
+          or (remark is not none and not found.remarks.has(full_remark(number, remark))))
         and highest(found.numbers.issued) != boxes.first - 1
     }
   }
 
-  collection = look_up(register, code, number) catch _ { fail Problem.unconfirmed(boxes) }
+  collection = look_up(register, code, number, boxes) catch _ { fail Problem.unconfirmed(boxes) }
   latest = highest(collection.numbers.issued)
   if latest == boxes.first - 1 { return false }
   is_its_own = number is none or collection.entries.any(entry => entry.boxes == boxes)
-  if latest != boxes.last or not is_its_own { fail Problem.unconfirmed(boxes) }
+  is_whole = remark is none or collection.remarks.has(full_remark(number, remark))
+  if latest != boxes.last or not is_its_own or not is_whole { fail Problem.unconfirmed(boxes) }
   true
 }
 
@@ -260,7 +268,7 @@ fn record(register: Register, code: Str, boxes: Span, date: Date, number: Str?, 
 
   for _ in 0..max_tries {
     if try_to_record(register, code, boxes, date, number, remark)
-        or was_recorded(register, code, boxes, number) {
+        or was_recorded(register, code, boxes, number, remark) {
       return
     }
   }

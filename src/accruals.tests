@@ -92,8 +92,22 @@ test "numbers that were recorded but not confirmed aren't issued again" {
 test "somebody else's numbers aren't taken for this accrual's" {
   register = sample_register()
   register.record("MS-12", span(41, 50), sample_date, none, none)
-  expect was_recorded(register, "MS-12", span(41, each(45, 60)), none) fails :unconfirmed(_)
-  expect was_recorded(register, "MS-12", span(41, 50), "27.1") fails :unconfirmed(_)
+  expect was_recorded(register, "MS-12", span(41, each(45, 60)), none, none) fails :unconfirmed(_)
+  expect was_recorded(register, "MS-12", span(41, 50), "27.1", none) fails :unconfirmed(_)
+}
+
+test "after a crash, an accrual counts as recorded only with the whole of its remark" {
+  register = sample_register()
+  number: Text? = each(none, "27.1")
+  written: Text? = each(none, "gift of", "gift of Ada", "gift of Ada Brandt")
+  register.record("MS-12", span(41, 50), sample_date, number, written)
+  if written == "gift of Ada" {
+    expect was_recorded(register, "MS-12", span(41, 50), number, "gift of Ada")
+  } else {
+    expect was_recorded(register, "MS-12", span(41, 50), number, "gift of Ada") fails :unconfirmed(
+      _
+    )
+  }
 }
 
 test "a register that can't be written is reported, and not tried again" {

@@ -616,3 +616,14 @@ test "a remark that's missing, or passes for an accession number, changes nothin
     }
   })
 }
+
+test "a remark gets into both files, if the register crashes before or after writing it"
+    with scenarios {
+  sim.allow_panics(1)
+  with_tool(() => {
+    Faults.upcoming = [:works, each(Fault.crashes_before, :crashes_after)]
+    expect run_queue("MS-12 2 -- bay 4").stdout == "line 1: MS-12 boxes 41-42\n"
+    expect Registers.record.calls.all(call => call.args.remark == "bay 4")
+    expect issued_remarks() == ["accrual bay 4"]
+  })
+}

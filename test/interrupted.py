@@ -2,6 +2,7 @@
 """Kills the built program in mid-queue, and changes the register under it. It runs in an empty folder."""
 
 import contextlib
+import itertools
 import os
 import random
 import resource
@@ -167,6 +168,22 @@ class KilledWithAccessionNumbers(Case):
 
         REGISTER.write_text(whole)
         self.assertEqual(run_to_the_end("OLD-1 3 27.1\n"), ["line 1: OLD-1 boxes 7-9, labels written: 3"])
+
+
+class CrashedInARemark(Case):
+    def test_an_accrual_is_done_only_if_the_register_has_the_whole_remark(self):
+        for number, lost_bytes in itertools.product(["", "27.1"], [0, 1, 2, 3, len("Société\n".encode())]):
+            self.setUp()
+            run = HeldRun(self, f"OLD-1 3 {number} -- Société")
+            wait_until(lambda: REGISTER.read_bytes().endswith("Société\n".encode()))
+            line = REGISTER.read_bytes().splitlines(keepends=True)[-1]
+            os.truncate(REGISTER, REGISTER.stat().st_size - lost_bytes)
+            if lost_bytes <= len("\n"):
+                self.assertEqual(run.finish(), (0, ["OLD-1 boxes 7-9"]))
+                self.assertEqual(ISSUED.read_bytes(), line)
+            else:
+                self.assertIn("line 1: not confirmed, and not labelled", run.next_reason())
+                self.assertEqual((run.finish(), labelled(), ISSUED.exists()), ((1, []), [], False))
 
 
 class RunAgain(Case):
