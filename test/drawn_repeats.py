@@ -1,11 +1,12 @@
 #!/usr/bin/env python3
-"""Runs drawn queues with accession numbers, edits the records between runs, and compares with a plain model.
+"""Runs drawn queues with accession numbers and remarks, edits the records between runs, and compares with a plain model.
 
 To draw more, give a number of seeds as the argument.
 """
 
 import os
 import random
+import re
 import shutil
 import subprocess
 import sys
@@ -15,20 +16,26 @@ from pathlib import Path
 REGISTER, ISSUED, QUEUE, LABELS = map(Path, ["archive/register.txt", "archive/issued.txt", "queue", "labels"])
 COUNTS = {None: 2, "27.1": 2, "27.10": 1, "A/1": 3}
 CODES = ["MS-1", "MS-12"]
+REMARKS = [None] * 6 + ["gift", " Société \t-- # 3 ", "[sic] gift", "see [27.1]", "[27.1]", "[A/1] part 2"]
 
-Line = namedtuple("Line", "kind code boxes accession")
+Line = namedtuple("Line", "kind code boxes accession remark")
 
 # Counts what the draws have led to, so that they can't drift into testing nothing.
 reached = Counter()
 
 
+def accession_in(words):
+    return next((number for number in COUNTS if number and words[:1] == [f"[{number}]"]), None)
+
+
 def read_lines(file):
     lines = []
-    for kind, code, boxes, *rest in map(str.split, file.read_text().splitlines()):
+    for kind, code, boxes, *rest in (line.split(" ") for line in file.read_text().splitlines()):
         if kind != "COLLECTION":
             first, last = map(int, boxes.split("-"))
-            accession = rest[2][1:-1] if kind == "ISSUED" and len(rest) > 2 else None
-            lines.append(Line(kind, code, range(first, last + 1), accession))
+            accession = accession_in(rest[2:]) if kind == "ISSUED" else None
+            remark = " ".join(rest[3 if accession else 2:]) or None
+            lines.append(Line(kind, code, range(first, last + 1), accession, remark))
     return lines
 
 
@@ -40,10 +47,13 @@ class Model:
     def __init__(self, labelled):
         self.register, self.issued, self.labelled, self.labels = read_lines(REGISTER), read_lines(ISSUED), labelled, []
 
-    def do(self, code, count, accession, is_reprint):
+    def do(self, code, count, accession, remark, is_reprint):
         """Returns the boxes and the end of the report, or none and some words of the reason."""
         register, issued = ([line for line in lines if line.code == code] for lines in [self.register, self.issued])
         registered, kept = ({line.boxes for line in lines if accession and line.accession == accession} for lines in [register, issued])
+        remark = remark and re.sub("[ \t]+", " ", remark).strip(" ")
+        if remark and not accession and accession_in(remark.split()):
+            return None, "the remark's first word"
         if is_reprint and not accession:
             return None, "refused: only a line"
         if highest(register) < highest(issued):
@@ -54,7 +64,7 @@ class Model:
         if not registered:
             if is_reprint:
                 return None, "no such accession"
-            line = Line("ISSUED", code, range(highest(register) + 1, highest(register) + count + 1), accession)
+            line = Line("ISSUED", code, range(highest(register) + 1, highest(register) + count + 1), accession, remark)
             self.register.append(line)
             self.labelled.pop((code, accession), None)
             self.finish(line, line.boxes)
@@ -71,11 +81,11 @@ class Model:
         wanted = [box for box in boxes if not any(line.kind == "WITHDRAWN" and box in line.boxes for line in register)]
         if not is_reprint and (code, accession) in self.labelled and set(wanted) <= self.labelled[code, accession]:
             return boxes, ", already done"
-        self.finish(Line("ISSUED", code, boxes, accession), wanted)
+        self.finish(Line("ISSUED", code, boxes, accession, None), wanted)
         return boxes, f", labels written: {len(wanted)}"
 
     def finish(self, line, wanted):
-        if line not in self.issued:
+        if not any(kept._replace(remark=line.remark) == line for kept in self.issued):
             self.issued.append(line)
         self.labels += ["\t".join(filter(None, [line.code, f"Box {box}", "Papers", line.accession])) for box in wanted]
         self.labelled.setdefault((line.code, line.accession), set()).update(wanted)
@@ -84,7 +94,9 @@ class Model:
 def check_run(rng, labelled):
     queue = [(rng.choice(CODES), rng.choice([count] * 7 + [4]), accession) for accession, count in rng.choices(list(COUNTS.items()), k=6)]
     is_reprint = rng.random() < 0.2
-    QUEUE.write_text("".join(f"{code} {count} {accession or ''}\n" for code, count, accession in queue))
+    queue = [(*entry, rng.choice(REMARKS)) for entry in queue]
+    lines = [f"{code} {count} {accession or ''}{f' -- {remark}' if remark else ''}\n" for code, count, accession, remark in queue]
+    QUEUE.write_text("".join(lines))
     LABELS.unlink(missing_ok=True)
     model = Model(labelled)
     command = [os.environ["PROGRAM"], QUEUE, "--register", REGISTER.parent, "--labels", LABELS] + ["--reprint"] * is_reprint
@@ -92,8 +104,8 @@ def check_run(rng, labelled):
 
     done, reasons = [], dict(line.split(": ", 1) for line in run.stderr.splitlines() if line.startswith("line "))
     left, can_run_again = [], True
-    for at, (code, count, accession) in enumerate(queue, 1):
-        boxes, words = model.do(code, count, accession, is_reprint)
+    for at, (code, count, accession, remark) in enumerate(queue, 1):
+        boxes, words = model.do(code, count, accession, remark, is_reprint)
         reached[words.rstrip("0123456789")] += 1
         if boxes:
             done.append(f"line {at}: {code} " + (f"boxes {boxes[0]}-{boxes[-1]}" if count > 1 else f"box {boxes[0]}") + words)
@@ -139,5 +151,5 @@ def check(seed):
 for seed in range(int(sys.argv[1]) if len(sys.argv) > 1 else 50):
     print("seed", seed)
     check(seed)
-assert len(reached) == 10 and min(reached.values()) >= 5, reached
+assert len(reached) == 11 and min(reached.values()) >= 5, reached
 print(dict(reached))
