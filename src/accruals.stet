@@ -244,8 +244,8 @@ fn was_recorded(register: Register, code: Str, boxes: Span, number: Str?, remark
 }
 
 fn record(register: Register, code: Str, boxes: Span, date: Date, number: Str?, remark: Str?) {
-  claim before Registers.record(_, _, _, sent_date, sent_number) {
-    sent_date == date and sent_number == number
+  claim before Registers.record(_, _, _, sent_date, sent_number, sent_remark) {
+    sent_date == date and sent_number == number and sent_remark == remark
   }
 
   // It tries again only if the register has said that the last try left nothing behind.
@@ -260,10 +260,10 @@ fn record(register: Register, code: Str, boxes: Span, date: Date, number: Str?, 
     after try_to_record returned _ { was_recorded(_, code, boxes) returned false }
   }
 
-  // It returns only if the register has said that it has the boxes.
+  // It returns only if the register has said that it has the boxes, with their remark.
   claim if succeeds {
-    Registers.record(_, code, boxes, date) returned _
-      or last was_recorded(_, code, boxes) returned true
+    Registers.record(_, code, boxes, date, number, remark) returned _
+      or last was_recorded(_, code, boxes, number, remark) returned true
   }
 
   for _ in 0..max_tries {
@@ -356,6 +356,10 @@ fn accrue(
     }
   }
 
+  // The register gets the queue's remark, and the accrual carries the same one on to issued.txt.
+  claim before record(_, _, _, _, _, sent) { sent == accession.remark }
+  claim if succeeds { result.remark == accession.remark }
+
   claim if succeeds {
     result.boxes.first > (last_boxes.get(result.collection) else 0)
   }
@@ -406,6 +410,10 @@ pub fn settle(
     result.collection == accession.collection
       and result.number == accession.number
       and result.boxes.last - result.boxes.first + 1 == accession.count
+  }
+
+  claim if succeeds {
+    result.remark == if result.is_repeat { none } else { accession.remark }
   }
 
   claim if succeeds {
