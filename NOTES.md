@@ -48,7 +48,8 @@
   register without all of its labels. Its numbers stay used. If its entry was cut short before the
   end of the date, that's an entry that can't be read, which a cataloguer has to mend.
 - A remark that a crash or a kill cut short stays so until it's mended by hand, since a repeat's
-  remark is ignored.
+  remark is ignored. One cut just after the `]` of a first word such as `[2027.014],` reads as that
+  accession's.
 - An accession that was started and isn't in either file is held up while the register has a line
   for just its boxes whose remark is missing, or is only the start of `accrual [2027.014]`, unless
   issued.txt has those boxes. A kill may have cut its line short, so a cataloguer has to settle it.
