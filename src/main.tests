@@ -6,7 +6,7 @@ import server/scenarios {
 import sim
 import ./faults { CrashingRegisters, Fault, FaultScript, Faults }
 import ./numbering { BoxNumber, Numbers, Span, span }
-import ./register { Collection, RegisterError, Registers, sample_date }
+import ./register { Collection, RegisterError, Registers, sample_date, sample_register }
 
 with Faults = FaultScript {}, Registers = CrashingRegisters {}
 
@@ -625,5 +625,31 @@ test "a remark gets into both files, if the register crashes before or after wri
     expect run_queue("MS-12 2 -- bay 4").stdout == "line 1: MS-12 boxes 41-42\n"
     expect Registers.record.calls.all(call => call.args.remark == "bay 4")
     expect issued_remarks() == ["accrual bay 4"]
+  })
+}
+
+test "a slip in the dashes before a remark isn't taken for an accession number" with scenarios {
+  with_tool(() => {
+    result = run_queue(
+      "MS-12 2 --2nd\nMS-12 2 --1987-1990\nMS-12 2 2027.014--gift\nMS-12 2 2027.014.\n"
+        + "MS-12 2 /2027.014\nMS-12 2 2027./14\nMS-12 2 2027.014 -- gift\nMS-12 1 Acc.2027/14-b\n"
+        + "MS-12 1 1/2\n"
+    )
+    expect result.stdout
+      == "line 7: MS-12 boxes 41-42\nline 8: MS-12 box 43\nline 9: MS-12 box 44\n"
+    expect result.exit_code == 1
+    expect result.stderr.ends_with("except 1, 2, 3, 4, 5, 6. The queue can be run again.\n")
+  })
+}
+
+test "files that hold such a number still open, but it can't be repeated or reprinted"
+    with scenarios {
+  with_tool(() => {
+    sample_register().record("MS-12", span(41, 42), sample_date, "--2nd", none)
+    write_file(issued_path, "ISSUED MS-12 41-42 2026-12-31 accrual [--2nd]\n")
+    write_file(progress_path, "STARTED MS-12 41-42 [--2nd]\nLABELLED MS-12 41-42 [--2nd]\n")
+    result = run_queue("MS-12 2 --2nd", each("", "--reprint"))
+    expect result.stdout == "" and result.stderr.starts_with("line 1: refused: only an accession")
+    expect run_queue("MS-12 2 -- 2nd") == CommandResult { stdout: "line 1: MS-12 boxes 43-44\n" }
   })
 }
