@@ -108,6 +108,12 @@ spec fn follows_the_pattern(word: [u8]) -> Bool {
   (every byte in word { byte is 'a'..='z' | 'A'..='Z' | '0'..='9' | '.' | '-' | '/' })
     and (any byte in word { byte is '0'..='9' })
     and (any byte in word { byte is '.' | '-' | '/' })
+    and every at, byte in word {
+      // Each mark is between two letters or digits.
+      if byte is '.' | '-' | '/' {
+        0 < at < word.size - 1 and word[at + 1] is not '.' | '-' | '/'
+      }
+    }
 }
 
 // The words before any remark.

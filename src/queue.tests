@@ -68,6 +68,20 @@ test "only the word --, just after the count or the accession number, starts a r
   expect read("-- 2") == Accession { collection: "--", count: 2 }
 }
 
+type Typed = digit | letter | dot | dash | slash
+type ShortWord = List<Typed> where 1 <= it.size <= 6
+
+fn spell(word: ShortWord) -> Text {
+  word.map(key => ["2", "a", ".", "-", "/"][Int(key)]).join("")
+}
+
+test "spaces left out around -- never change a line's accession" (remark: ShortWord) {
+  number = each("", "27.1")
+  entry = "MS-12 2 {number}{each("", " ")}--{each("", " ")}{spell(remark)}"
+  accession = read(entry) catch _ { return }
+  expect (accession.number else "") == number and accession.remark == spell(remark)
+}
+
 test "a remark can't pass for the accession number of a line that has none" {
   remark = each("[27.1]", "[27.1] second part", "[c.1962]\tx", "\u{b}[27.1]", "[27.1]\u{c}x")
   expect read("MS-12 2 -- {remark}") fails :remark_passes_for_a_number
