@@ -26,7 +26,8 @@ pub fn Mistake.message(self) -> Text {
     :over_limit(limit) => "the box count is over the limit of {limit}, which --max-boxes can change"
     :not_an_accession_number =>
       "only an accession number, such as 2027.014, can follow the box count."
-        + " It has ASCII letters, digits and the marks . - /, with at least one digit and one mark"
+        + " It has ASCII letters, digits and the marks . - /, with at least one digit and one mark,"
+        + " and no mark at either end or next to another. A remark's -- needs a space on each side"
     :empty_remark => "expected a remark after --"
     :remark_passes_for_a_number =>
       "the register would take the remark's first word for this accrual's accession number."
@@ -78,10 +79,22 @@ pub fn entries(contents: [u8]) -> List<Entry> {
 
 fn is_mark(byte: u8) -> Bool { byte is '.' | '-' | '/' }
 
+// Finds a mark at either end, or two in a row, as in a remark whose `--` has lost its spaces.
+fn has_a_stray_mark(word: [u8]) -> Bool {
+  for at, byte in word {
+    if is_mark(byte) and (at == 0 or at == word.size - 1 or is_mark(word[at + 1])) { return true }
+  }
+
+  false
+}
+
 fn is_accession_number(word: [u8]) -> Bool {
+  claim result == follows_the_pattern(word)
+
   word.all(byte => byte.is_letter() or byte.is_digit() or is_mark(byte))
     and word.any(byte => byte.is_digit())
     and word.any(is_mark)
+    and not has_a_stray_mark(word)
 }
 
 // Returns the position of the `--` that starts a remark. It can't stand for the code or the count.

@@ -30,12 +30,17 @@ test "a line that can't be understood is refused" {
 }
 
 test "an accession number is read as it was written" {
-  number = each("2027.014", "A27/16", "a-1", "-0", "1.")
+  number = each("2027.014", "A27/16", "a-1", "1/2", "2027-01-07", "Acc.2027/14-b")
   expect read("MS-12 40\t{number}") == Accession { collection: "MS-12", count: 40, number }
 }
 
 test "any other third word is refused" {
   word = each("boxes", "000", "n.d.", "A27", "-", "2027_014", "[2027.014]", "é.1", "#1.2", "1.2,")
+  expect read("MS-12 40 {word}") fails :not_an_accession_number
+}
+
+test "so is one with a mark at either end, or two in a row" {
+  word = each("-0", "1.", "--2nd", "2027.014--gift", "/2027.014", "2027./14")
   expect read("MS-12 40 {word}") fails :not_an_accession_number
 }
 
