@@ -85,13 +85,48 @@ ISSUED MS-12 41-45 2026-12-01 accrual [2026.090] shelved in bay 4
 ISSUED SOC-3 8-9 2026-12-01 accrual 2026.091
 ISSUED OLD-2 7-8 c.1962 accrual [1962/4]
 END
-expect_run 'MS-12 5 2026.090\nMS-12 5 2026.090\nMS-12 1 2026.09\nSOC-3 2 2026.091\nOLD-2 2 1962/4\n' 0 10 <<'END'
+expect_run 'MS-12 5 2026.090\nMS-12 5 2026.090\nMS-12 1 2026.09\nSOC-3 2 2026.091\nOLD-2 2 1962/4\n' 1 8 <<'END'
 line 1: MS-12 boxes 41-45, labels written: 5
 line 2: MS-12 boxes 41-45, already done
 line 3: MS-12 box 46
-line 4: SOC-3 boxes 10-11
 line 5: OLD-2 boxes 7-8, labels written: 2
 END
+grep -q '^line 4: not recorded' err
+
+# Anything may follow the bracket, in either file, so a queue's remark can't begin with one.
+start_afresh <<'END'
+ISSUED MS-12 41-80 2027-01-05 accrual [2027.014], gift of the Brandt family
+ISSUED SOC-3 8-8 2027-01-05 accrual [2027.015].
+END
+echo 'ISSUED SOC-3 8-8 2027-01-05 accrual [2027.015]; damp' > archive/issued.txt
+expect_run 'MS-12 40 2027.014\nSOC-3 1 2027.015\nNEW-1 2 -- [2027.016], second van
+NEW-1 2 -- [c.1962] minutes\nNEW-1 2 -- [sic] minutes\nMS-12 40 2027.014\n' 1 43 <<'END'
+line 1: MS-12 boxes 41-80, labels written: 40
+line 2: SOC-3 box 8, labels written: 1
+line 5: NEW-1 boxes 1-2
+line 6: MS-12 boxes 41-80, already done
+END
+grep -qF 'every line is done except 3, 4.' err
+
+# Any other mention of its number holds a new accession up. The third has a no-break space.
+start_afresh <<END
+ISSUED MS-12 41-42 2027-01-05 Accrual [2027.014]
+ISSUED MS-12 43-46 2027-01-05 accrual [2027.015; 2027.016]
+ISSUED MS-12 47-48 2027-01-05 accrual$(printf '\302\240')[2027.017]
+ISSUED MS-12 49 2027-01-05 came as 2027.018.
+ISSUED MS-12 50 2027-01-05 accrual [2027.019.2] was A-27/16
+WITHDRAWN MS-12 38 2027-01-05 swapped for 2027.020
+END
+expect_run 'MS-12 2 2027.014\nMS-12 2 2027.016\nMS-12 2 2027.017\nMS-12 1 2027.018\nMS-12 1 2027.019
+MS-12 1 27/16\nMS-12 1 2027.020\nMS-12 1 2027.01\nSOC-3 1 2027.014\n' 1 5 <<'END'
+line 5: MS-12 box 51
+line 6: MS-12 box 52
+line 7: MS-12 box 53
+line 8: MS-12 box 54
+line 9: SOC-3 box 8
+END
+grep -q '^line 2: not recorded: .* MS-12 boxes 43-46 .*"accrual \[2027.016\]"' err
+grep -qF 'every line is done except 1, 2, 3, 4. The queue can be run again.' err
 
 # Records that disagree.
 start_afresh <<'END'
