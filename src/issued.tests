@@ -65,6 +65,11 @@ test "a line belongs to the accession that its remark begins with" {
     == [Entry { boxes: span(3, 4), number: "27.1" }]
 }
 
+test "whatever follows the bracket" (tail: List<u8>) {
+  line = concat(["ISSUED A 3-4 n.d. accrual [27.1]", tail.filter(byte => not line_ends.has(byte))])
+  expect ledger_of(parse(line)).entries_of("A") == [Entry { boxes: span(3, 4), number: "27.1" }]
+}
+
 test "any other line belongs to none" {
   remark = each(
     "",

@@ -16,16 +16,39 @@ from pathlib import Path
 REGISTER, ISSUED, QUEUE, LABELS = map(Path, ["archive/register.txt", "archive/issued.txt", "queue", "labels"])
 COUNTS = {None: 2, "27.1": 2, "27.10": 1, "A/1": 3}
 CODES = ["MS-1", "MS-12"]
-REMARKS = [None] * 6 + ["gift", " Société \t-- # 3 ", "[sic] gift", "see [27.1]", "[27.1]", "[A/1] part 2"]
+REMARKS = [None] * 6 + ["gift", " Société \t-- # 3 ", "[sic] gift", "see [27.1]", "[27.1]", "[A/1] part 2", "[27.10], van 2"]
 
+# What a cataloguer may write before and after an accession number.
+BEFORE = ["accrual ["] * 8 + ["Accrual [", "accrual [9.9; ", "accrual\u00a0[", "", "see ", "é", "x", "1/", "x--"]
+AFTER = ["]", "] by hand", "], gift", "].", "]]"] * 2 + ["", ".", "; 9.9]", "--gift]", "é", ".2]", "a]"]
+
+# A remark is all that follows the date.
 Line = namedtuple("Line", "kind code boxes accession remark")
 
 # Counts what the draws have led to, so that they can't drift into testing nothing.
 reached = Counter()
 
 
-def accession_in(words):
-    return next((number for number in COUNTS if number and words[:1] == [f"[{number}]"]), None)
+def accession_in(remark):
+    return next((number for number in COUNTS if number and remark.startswith(f"accrual [{number}]")), None)
+
+
+def mentions(line, number):
+    def adjoins(outwards):
+        nearest = outwards[1:2] if outwards[:1] in [".", "-", "/"] else outwards[:1]
+        return nearest.isascii() and nearest.isalnum()
+
+    text = line.remark
+    places = [at for at in range(len(text)) if text.startswith(number, at)]
+    return line.kind == "ISSUED" and any(not adjoins(text[:at][::-1]) and not adjoins(text[at + len(number):]) for at in places)
+
+
+def full_remark(accession, remark):
+    return " ".join(filter(None, ["accrual", accession and f"[{accession}]", remark]))
+
+
+def shown(boxes):
+    return f"boxes {boxes[0]}-{boxes[-1]}" if len(boxes) > 1 else f"box {boxes[0]}"
 
 
 def read_lines(file):
@@ -33,8 +56,8 @@ def read_lines(file):
     for kind, code, boxes, *rest in (line.split(" ") for line in file.read_text().splitlines()):
         if kind != "COLLECTION":
             first, last = map(int, boxes.split("-"))
-            accession = accession_in(rest[2:]) if kind == "ISSUED" else None
-            remark = " ".join(rest[3 if accession else 2:]) or None
+            remark = " ".join(rest[1:])
+            accession = accession_in(remark) if kind == "ISSUED" else None
             lines.append(Line(kind, code, range(first, last + 1), accession, remark))
     return lines
 
@@ -52,7 +75,7 @@ class Model:
         register, issued = ([line for line in lines if line.code == code] for lines in [self.register, self.issued])
         registered, kept = ({line.boxes for line in lines if accession and line.accession == accession} for lines in [register, issued])
         remark = remark and re.sub("[ \t]+", " ", remark).strip(" ")
-        if remark and not accession and accession_in(remark.split()):
+        if remark and not accession and accession_in(full_remark(None, remark)):
             return None, "the remark's first word"
         if is_reprint and not accession:
             return None, "refused: only a line"
@@ -64,7 +87,10 @@ class Model:
         if not registered:
             if is_reprint:
                 return None, "no such accession"
-            line = Line("ISSUED", code, range(highest(register) + 1, highest(register) + count + 1), accession, remark)
+            if mention := next((line for line in register if accession and mentions(line, accession)), None):
+                return None, f"{code} {shown(mention.boxes)} mentions"
+            boxes = range(highest(register) + 1, highest(register) + count + 1)
+            line = Line("ISSUED", code, boxes, accession, full_remark(accession, remark))
             self.register.append(line)
             self.labelled.pop((code, accession), None)
             self.finish(line, line.boxes)
@@ -81,7 +107,7 @@ class Model:
         wanted = [box for box in boxes if not any(line.kind == "WITHDRAWN" and box in line.boxes for line in register)]
         if not is_reprint and (code, accession) in self.labelled and set(wanted) <= self.labelled[code, accession]:
             return boxes, ", already done"
-        self.finish(Line("ISSUED", code, boxes, accession, None), wanted)
+        self.finish(Line("ISSUED", code, boxes, accession, full_remark(accession, None)), wanted)
         return boxes, f", labels written: {len(wanted)}"
 
     def finish(self, line, wanted):
@@ -89,6 +115,14 @@ class Model:
             self.issued.append(line)
         self.labels += ["\t".join(filter(None, [line.code, f"Box {box}", "Papers", line.accession])) for box in wanted]
         self.labelled.setdefault((line.code, line.accession), set()).update(wanted)
+
+
+def check_no_harm(lines_before):
+    """Looks at the files alone, whatever the model says."""
+    register = read_lines(REGISTER)
+    for at, new in enumerate(register[lines_before:], lines_before):
+        for line in register[:at]:
+            assert not (new.accession and line.code == new.code and mentions(line, new.accession)), f"{new} is a second set after {line}"
 
 
 def check_run(rng, labelled):
@@ -101,14 +135,15 @@ def check_run(rng, labelled):
     model = Model(labelled)
     command = [os.environ["PROGRAM"], QUEUE, "--register", REGISTER.parent, "--labels", LABELS] + ["--reprint"] * is_reprint
     run = subprocess.run(command, capture_output=True, text=True, timeout=60)
+    check_no_harm(len(model.register))
 
     done, reasons = [], dict(line.split(": ", 1) for line in run.stderr.splitlines() if line.startswith("line "))
     left, can_run_again = [], True
     for at, (code, count, accession, remark) in enumerate(queue, 1):
         boxes, words = model.do(code, count, accession, remark, is_reprint)
-        reached[words.rstrip("0123456789")] += 1
+        reached[re.sub(r"(MS-\S+ )?box(es)? [0-9-]+|[0-9]+$", "", words)] += 1
         if boxes:
-            done.append(f"line {at}: {code} " + (f"boxes {boxes[0]}-{boxes[-1]}" if count > 1 else f"box {boxes[0]}") + words)
+            done.append(f"line {at}: {code} {shown(boxes)}{words}")
             can_run_again &= accession is not None
         else:
             assert words in reasons[f"line {at}"], (words, run.stderr)
@@ -127,10 +162,14 @@ def edit_register(rng):
     lines = REGISTER.read_text().splitlines(keepends=True)
     for _ in range(rng.randrange(4)):
         (accession, count), first = rng.choice(list(COUNTS.items())), rng.randrange(1, 12)
-        remark = f"accrual [{accession}] by hand" if accession else "gift"
+        remark = f"{rng.choice(BEFORE)}{accession}{rng.choice(AFTER)}" if accession else "gift"
         kind, date = rng.choice(["ISSUED", "ISSUED", "WITHDRAWN"]), rng.choice(["2026-12-01"] * 5 + ["n.d."])
         lines.append(f"{kind} {rng.choice(CODES)} {first}-{first + count - 1} {date} {remark}\n")
     REGISTER.write_text("".join(line for line in lines if line.startswith("COLLECTION") or rng.random() < 0.85))
+
+
+def annotate(rng, file):
+    file.write_text(re.sub("]$", lambda _: rng.choice(["]"] * 4 + ["]; damp"]), file.read_text(), flags=re.MULTILINE))
 
 
 def check(seed):
@@ -141,6 +180,7 @@ def check(seed):
     ISSUED.touch()
     for day in range(5):
         edit_register(rng)
+        annotate(rng, rng.choice([REGISTER, ISSUED]))
         # Whatever the model says, a box's labels are all for one accrual.
         for at, label in enumerate(check_run(rng, labelled)):
             code, box, _, *accession = label.split("\t")
@@ -151,5 +191,5 @@ def check(seed):
 for seed in range(int(sys.argv[1]) if len(sys.argv) > 1 else 50):
     print("seed", seed)
     check(seed)
-assert len(reached) == 11 and min(reached.values()) >= 5, reached
+assert len(reached) == 12 and min(reached.values()) >= 5, reached
 print(dict(reached))
