@@ -1,10 +1,7 @@
 # Notes
 
 ## Open questions
-- Is it all right to refuse a line such as `MS-12 2 -- [2027.014] second part`, which has no accession
-  number but whose remark's first word is one in brackets? Written as typed, its line would read
-  `accrual [2027.014]` and be that accession's, which breaks rules 7 and 10. So it's refused for now.
-  `[c.1962]` is refused too, but `[sic]` and `see [2027.014]` aren't.
+None.
 
 ## Rules that must always hold
 1. No box number is issued twice in a collection, even if the register crashes.
@@ -48,8 +45,7 @@
   register without all of its labels. Its numbers stay used. If its entry was cut short before the
   end of the date, that's an entry that can't be read, which a cataloguer has to mend.
 - A remark that a crash or a kill cut short stays so until it's mended by hand, since a repeat's
-  remark is ignored. One cut just after the `]` of a first word such as `[2027.014],` reads as that
-  accession's.
+  remark is ignored.
 - An accession that was started and isn't in either file is held up while the register has a line
   for just its boxes whose remark is missing, or is only the start of `accrual [2027.014]`, unless
   issued.txt has those boxes. A kill may have cut its line short, so a cataloguer has to settle it.

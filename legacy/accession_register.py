@@ -6,7 +6,7 @@
 
 An entry has a collection, a box or a run of boxes, a date and any remark. Entries copied from the
 card index have c.1962 or n.d. for a date. An ISSUED entry whose remark begins "accrual [2027.014]"
-belongs to the accession with that number.
+belongs to the accession with that number, whatever follows the bracket.
 
 Known fault: an entry that this module can't understand ends the whole process. One whose boxes
 can't be read does that whenever its collection is looked up. One with a card-index date does it
@@ -68,8 +68,8 @@ def _span(line):
 
 def _accession(words):
     match words[:6]:
-        case ["ISSUED", _, _, _, "accrual", word] if word.startswith("[") and word.endswith("]"):
-            return word[1:-1]
+        case ["ISSUED", _, _, _, "accrual", word] if word.startswith("[") and "]" in word:
+            return word[1:word.index("]")]
     return None
 
 

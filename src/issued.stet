@@ -22,10 +22,16 @@ fn is_date(word: [u8]) -> Bool {
   shape == "0000-00-00".bytes or shape == "c.0000".bytes or shape == "n.d.".bytes
 }
 
+// Returns 2027.014 for a word that begins `[2027.014]`, whatever follows the bracket.
+pub fn bracketed_start(word: [u8]) -> Text? {
+  (inside, some(_)) = (try word.strip_prefix("[")).cut(']') else return none
+  inside.utf8()
+}
+
 fn parse_accession_number(words: [[u8]]) -> Text? {
   [_, _, _, _, first, second, ..] = words else return none
   if first != "accrual".bytes { return none }
-  (try second.strip_prefix("[")?.strip_suffix("]")).utf8()
+  bracketed_start(second)
 }
 
 fn parse_entry(words: [[u8]]) -> Line? {

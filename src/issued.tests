@@ -71,15 +71,8 @@ test "whatever follows the bracket" (tail: List<u8>) {
 }
 
 test "any other line belongs to none" {
-  remark = each(
-    "",
-    "accrual",
-    "accrual 27.1",
-    "accrual [27.1],",
-    "accrual [27.1",
-    "Accrual [27.1]",
-    "see accrual [27.1]",
-  )
+  remark =
+    each("", "accrual", "accrual 27.1", "accrual [27.1", "Accrual [27.1]", "see accrual [27.1]")
   expect ledger_of(parse("ISSUED A 3-4 n.d. {remark}")).entries_of("A")
     == [Entry { boxes: span(3, 4), number: none }]
 }

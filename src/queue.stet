@@ -114,7 +114,9 @@ fn remark_after(line: Str, dashes: Int) -> Text {
 // Says whether `accrual` and then this remark would be read as some accession's line.
 fn passes_for_a_number(remark: Str) -> Bool {
   first = remark.split_in(issued.spaces).first_where(word => not word.is_empty())
-  first?.strip_prefix("[")?.strip_suffix("]") is some(inside) and is_accession_number(inside)
+  first is some(word)
+    and issued.bracketed_start(word) is some(inside)
+    and is_accession_number(inside)
 }
 
 spec fn follows_the_pattern(word: [u8]) -> Bool {

@@ -88,13 +88,14 @@ test "spaces left out around -- never change a line's accession" (remark: ShortW
 }
 
 test "a remark can't pass for the accession number of a line that has none" {
-  remark = each("[27.1]", "[27.1] second part", "[c.1962]\tx", "\u{b}[27.1]", "[27.1]\u{c}x")
+  remark = each("[27.1]", "[c.1962]", "\u{b}[27.1]")
+    + each("", " second part", "\tx", "\u{c}x", ", part 2", "]")
   expect read("MS-12 2 -- {remark}") fails :remark_passes_for_a_number
   expect read("MS-12 2 27.2 -- {remark}").number == "27.2"
 }
 
 test "any other brackets are part of the remark" {
-  remark = each("[sic] gift", "[1962]", "[]", "see [27.1]", "[27.1], part 2", "[27.1 too]", "\u{b}")
+  remark = each("[sic] gift", "[1962]", "[]", "see [27.1]", "[27.1.]", "[27.1 too]", "\u{b}")
   expect read("MS-12 2 -- {remark}").remark == remark
 }
 

@@ -197,8 +197,13 @@ class Accessions(unittest.TestCase):
         )
         self.assertEqual(book.entries_for("A", "27.1"), [(1, 2, "c.1962"), (3, 3, "1998-03-02")])
 
-    def test_no_other_entry_does(self):
-        remarks = ["", "accrual", "accrual 27.1", "accrual [27.10]", "accrual [27.1],", "accrual [27.1", "Accrual [27.1]",
+    def test_anything_may_follow_the_bracket(self):
+        for byte in range(256):
+            FILE.write_bytes(b"COLLECTION A\nISSUED A 1 n.d. accrual [27.1]%c" % byte)
+            self.assertEqual(Register(FILE).entries_for("A", "27.1"), [(1, 1, "n.d.")], byte)
+
+    def test_no_other_entry_belongs_to_it(self):
+        remarks = ["", "accrual", "accrual 27.1", "accrual [27.10]", "accrual [27.1", "Accrual [27.1]",
                    "see accrual [27.1]", "accrual [] [27.1]"]
         entries = "".join(f"ISSUED A 1 n.d. {remark}\n" for remark in remarks)
         book = register(entries + "WITHDRAWN A 1 n.d. accrual [27.1]\n# ISSUED A 1 n.d. accrual [27.1]\n")
