@@ -24,6 +24,8 @@ None.
 13. Every line of issued.txt is fit to copy back into the register.
 14. When a new accrual is reported done, its remark is on its line in both files, even if the register
     crashed just after writing it.
+15. No accession gets new boxes while an `ISSUED` remark of its collection in the register mentions
+    its number.
 
 ## Other rules
 - A collection's code is one word, and its case matters. Its first box is number 1.
@@ -54,7 +56,8 @@ None.
 - Labels can be written again only for an accrual that has an accession number. Queueing any other
   again gives new numbers, so its missing labels have to be made by hand.
 - A line with an accession number is checked in this order: the line itself and the box limit, what
-  holds up its collection, whether the records disagree, and then its count.
+  holds up its collection, whether the records disagree, and then its count. A mention of its number
+  matters only once it's found to be new, so a reprint of one that's only mentioned is refused.
 - When an accession is finished, the line that issued.txt lacked gets the register's date, but none
   of the remark after the accession number.
 - An accession is already done if progress.txt has each of its boxes that isn't withdrawn, whatever

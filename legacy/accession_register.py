@@ -24,10 +24,13 @@ from collections import defaultdict, namedtuple
 # issued and withdrawn are sorted lists of (first, last). A withdrawn number is in both.
 Collection = namedtuple("Collection", "title issued withdrawn")
 
-_Line = namedtuple("_Line", "number words")
+_Line = namedtuple("_Line", "number words text")
 
 _BOXES = re.compile(r"([0-9]+)(?:-([0-9]+))?")
 _DATE = re.compile(r"[0-9]{4}-[0-9]{2}-[0-9]{2}|c\.[0-9]{4}|n\.d\.")
+
+# A remark mentions an accession number if that's the whole of such a run.
+_MENTION = re.compile(rb"[A-Za-z0-9]+(?:[./-][A-Za-z0-9]+)*")
 
 
 class RegisterError(Exception):
@@ -71,6 +74,16 @@ def _accession(words):
         case ["ISSUED", _, _, _, "accrual", word] if word.startswith("[") and "]" in word:
             return word[1:word.index("]")]
     return None
+
+
+def _remark(line):
+    return b"".join(line.text.split(maxsplit=4)[4:])
+
+
+def _add_mentions(mentions, line):
+    if line.words[0] == "ISSUED":
+        for word in _MENTION.findall(_remark(line)):
+            mentions.setdefault(word, line)
 
 
 def _merged(spans):
@@ -121,6 +134,18 @@ class Register:
         """Returns (first, last, date) for each entry of an accession, as collection() last read the file."""
         return [(*_span(line), line.words[3]) for line in self._accessions.get((code, accession), [])]
 
+    def first_mention(self, code, accession):
+        """Returns (first, last) for the first ISSUED entry whose remark mentions an accession, or None."""
+        if accession is None:
+            return None
+        if code not in self._mentions:
+            mentions = {}
+            for line in self._entries[code]:
+                _add_mentions(mentions, line)
+            self._mentions[code] = mentions
+        line = self._mentions[code].get(accession.encode())
+        return line and _span(line)
+
     def remarks_on(self, code, first, last):
         """Returns all that follows the date, on each entry that begins as record()'s does for these boxes."""
         return [_decode(remark) for remark in self._remarks(code, first, last)]
@@ -131,10 +156,7 @@ class Register:
         return any(start.startswith(b" ".join(remark.split())) for remark in self._remarks(code, first, last))
 
     def _remarks(self, code, first, last):
-        # Keeping every entry's remark would make a large register a quarter slower to open.
-        for line in self._entries[code]:
-            if line.words[:3] == ["ISSUED", code, f"{first}-{last}"]:
-                yield b"".join(self._contents.splitlines()[line.number - 1].split(maxsplit=4)[4:])
+        return [_remark(line) for line in self._entries[code] if line.words[:3] == ["ISSUED", code, f"{first}-{last}"]]
 
     def record(self, code, first, last, today=None, accession=None, remark=None):
         """Issues the boxes from first to last. They're on the disk when this returns.
@@ -149,6 +171,8 @@ class Register:
             raise RegisterError(f"the next box of {code} is {highest + 1}, so {first}-{last} can't be issued")
         if self.entries_for(code, accession):
             raise RegisterError(f"{code} already has accession {accession}")
+        if mention := self.first_mention(code, accession):
+            raise RegisterError(f"the register's line for {code} {mention[0]}-{mention[1]} now mentions {accession}")
 
         today = today or datetime.date.today()
         words = ["ISSUED", code, f"{first}-{last}", today.isoformat(), "accrual"]
@@ -156,15 +180,18 @@ class Register:
             words.append(f"[{accession}]")
         if remark:
             words.append(remark)
-        version = self._append(f"{' '.join(words)}\n".encode())
+        text = " ".join(words).encode()
+        version = self._append(text + b"\n")
 
         lines = self._entries[code]
         if lines:
             _warn_if_dated_after(lines[-1], today)
         self._line_count += 1
-        lines.append(_Line(self._line_count, words))
+        lines.append(_Line(self._line_count, words, text))
         if accession:
             self._accessions[code, accession].append(lines[-1])
+        if code in self._mentions:
+            _add_mentions(self._mentions[code], lines[-1])
         self._collections[code] = collection._replace(issued=_merged(collection.issued + [(first, last)]))
         self._version = version
 
@@ -217,7 +244,7 @@ class Register:
             if words[0] == "COLLECTION":
                 titles[words[1]] = " ".join(words[2:])
             else:
-                line = _Line(number, words[:4])
+                line = _Line(number, words[:4], text)
                 entries[words[1]].append(line)
                 if words[4:5] == ["accrual"] and (accession := _accession(words)):
                     accessions[words[1], accession].append(line)
@@ -227,6 +254,7 @@ class Register:
             if code not in titles:
                 raise RegisterError(f"line {line.number} of the register names an unknown collection, {code}")
 
-        self._titles, self._entries, self._accessions, self._collections = titles, entries, accessions, {}
+        self._titles, self._entries, self._accessions = titles, entries, accessions
+        self._collections, self._mentions = {}, {}  # These are worked out for a collection when they're first needed.
         self._contents, self._line_count = bytearray(contents), len(lines)
         self._version = version

@@ -38,6 +38,7 @@ pub type Problem =
   | disagreement(Disagreement)
   | other_count(Span)              // The accession has these boxes already.
   | cut_short(Span, number: Text)  // The register's line for these boxes may be this accession's.
+  | mentioned(Span, number: Text)  // The register's line for these boxes mentions its number.
   | no_number_to_reprint
   | nothing_to_reprint
   | progress_error(Text)
@@ -302,6 +303,17 @@ fn accrue(
   // Nor a number that it has lost.
   claim before Registers.record(_, code, boxes) { boxes.first > (last_boxes.get(code) else 0) }
 
+  // Nor an accession whose number it reported in a remark. That one isn't even noted as started.
+  claim before Registers.record(_, code, _, _, sent) {
+    sent is none or any look_up(_, asked, sought) returned found {
+      asked == code and sought == sent and found.mention is none
+    }
+  }
+
+  claim if fails :mentioned(_, _) {
+    Progress.start never called and Registers.record never called
+  }
+
   // It's sent with its accession number, if it has one, and once it's noted as started.
   claim before Registers.record(_, code, boxes, _, sent) {
     sent == accession.number
@@ -331,6 +343,12 @@ fn accrue(
         asked == accession.collection
           and (if answer is some(found) { highest(found.numbers.issued) } else { 0 }) < number
       }
+  }
+
+  claim if fails :mentioned(boxes, number) {
+    accession.number == number and any look_up(_, asked, sought) returned found {
+      asked == accession.collection and sought == accession.number and found.mention == boxes
+    }
   }
 
   claim if fails :register_error(_) { Registers.look_up failed _ or Registers.record failed _ }
@@ -367,6 +385,7 @@ fn accrue(
   collection = look_up_in_full(register, accession, last_boxes)
   boxes = collection.numbers.next_boxes(accession.count) else fail Problem.out_of_numbers
   if accession.number is some(number) {
+    if collection.mention is some(other) { fail Problem.mentioned(other, number) }
     noted.start(accession.collection, number, boxes) catch e { fail Problem.progress_error("{e}") }
   }
 

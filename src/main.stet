@@ -80,6 +80,10 @@ fn describe(problem: accruals.Problem, code: Str) -> Text {
     :other_count(boxes) => "refused: this accession already has {code} {boxes}, a different count"
     :cut_short(boxes, number) => "not recorded: the register's line for {code} {boxes} may be this accession's, cut short. If so,"
       + " make its remark \"accrual [{number}]\". If not, give it another remark."
+    :mentioned(boxes, number) =>
+      "not recorded: the register's line for {code} {boxes} mentions {number}."
+        + " If they're this accession's boxes, make its remark begin \"accrual [{number}]\", in"
+        + " {issued.file_name} too if it's there. If not, take the number out of its remark."
     :no_number_to_reprint => "refused: only a line with an accession number can be reprinted"
     :nothing_to_reprint => "refused: {code} has no such accession to reprint"
     :progress_error(message) | :register_error(message) => "not recorded: {message}"

@@ -653,3 +653,20 @@ test "files that hold such a number still open, but it can't be repeated or repr
     expect run_queue("MS-12 2 -- 2nd") == CommandResult { stdout: "line 1: MS-12 boxes 43-44\n" }
   })
 }
+
+test "a new accession is left if a remark mentions it, even one from this run" with scenarios {
+  with_tool(() => {
+    result = run_queue("MS-12 1 27.1\nMS-12 2 -- with 27.1 and 27.2.\nMS-12 2 27.2\nMS-12 1 27.1")
+    expect result == CommandResult {
+      exit_code: 1,
+      stdout: "line 1: MS-12 box 41\nline 2: MS-12 boxes 42-43\nline 4: MS-12 box 41, already done\n",
+      stderr: "line 3: not recorded: the register's line for MS-12 boxes 42-43 mentions 27.2. If "
+        + "they're this accession's boxes, make its remark begin \"accrual [27.2]\", in issued.txt "
+        + "too if it's there. If not, take the number out of its remark.\n"
+        + "accrue: every line is done except 3. Don't queue the others again.\n",
+    }
+
+    expect Registers.record.calls.size == 2
+    expect read_file(progress_path) == "STARTED MS-12 41-41 [27.1]\nLABELLED MS-12 41-41 [27.1]\n"
+  })
+}

@@ -22,6 +22,10 @@ def spans(pairs) -> list[Span]:
     return [Span(first, last) for first, last in pairs]
 
 
+def optional_span(pair) -> Span | None:
+    return None if pair is None else Span(*pair)
+
+
 # The older module isn't thread-safe. The command makes one call at a time.
 class Register:
     def __init__(self, path: str):
@@ -46,7 +50,8 @@ class Register:
             and self._register.may_be_cut_short(code, started.first, started.last, number)
         )
         remarks = [] if started is None else self._register.remarks_on(code, started.first, started.last)
-        return Collection(found.title, numbers, datetime.date.today(), entries, is_cut_short, remarks)
+        mention = optional_span(self._register.first_mention(code, number))
+        return Collection(found.title, numbers, datetime.date.today(), entries, is_cut_short, remarks, mention)
 
     def record(self, code: str, boxes: Span, date: datetime.date, number: str | None, remark: str | None) -> None:
         with reporting_errors():

@@ -18,6 +18,7 @@ pub data Collection {
   // It has none, but the line for its started boxes may be part of one.
   is_cut_short: Bool = false,
   remarks: List<Text> = [],  // all that follows the date, on each ISSUED line for the started boxes
+  mention: Span? = none,     // the boxes of the first ISSUED line whose remark mentions the number
 }
 
 // The register didn't do what it was asked, and its file is as it was.
@@ -39,8 +40,8 @@ pub port Registers {
     // Numbering from a highest number that's too low would use a withdrawn one again.
     guarded claim if succeeds and result is some(found) { found.numbers.is_consistent() }
 
-  // Fails unless the boxes come just after the collection's highest number, and any accession
-  // number is new to it. Any remark goes at the end of the line.
+  // Fails unless the boxes come just after the collection's highest number, and none of its ISSUED
+  // remarks mentions the accession number. Any remark goes at the end of the line.
   Register.record(self, code: Str, boxes: Span, date: Date, number: Str?, remark: Str?) keeps
     fails RegisterError
 }

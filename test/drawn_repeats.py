@@ -188,7 +188,7 @@ def check(seed):
             assert owners.setdefault((code, box), owner) == owner, label
 
 
-for seed in range(int(sys.argv[1]) if len(sys.argv) > 1 else 50):
+for seed in range(int(sys.argv[1]) if len(sys.argv) > 1 else 100):
     print("seed", seed)
     check(seed)
 assert len(reached) == 12 and min(reached.values()) >= 5, reached

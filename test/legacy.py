@@ -231,6 +231,33 @@ class Accessions(unittest.TestCase):
             self.assertFalse(register(entry).may_be_cut_short("A", 1, 40, "27.1"), entry)
 
 
+class Mentions(unittest.TestCase):
+    def test_a_letter_or_digit_hides_a_number_directly_or_across_one_mark(self):
+        # Each of these is written outwards from the number.
+        beside = ["".join(keys) for size in range(3) for keys in itertools.product("aZ0.-/ _]é", repeat=size)]
+        hiding = {mark + key + rest for mark in ["", *".-/"] for key in "aZ0" for rest in ["", *beside]}
+        cases = list(itertools.product(beside, repeat=2))
+        book = register("".join(f"COLLECTION {at}\nISSUED {at} 3-4 n.d. {before[::-1]}27.1{after}\n" for at, (before, after) in enumerate(cases)))
+        for at, case in enumerate(cases):
+            self.assertEqual(book.first_mention(f"{at}", "27.1"), (3, 4) if hiding.isdisjoint(case) else None, case)
+
+    def test_only_the_remarks_of_the_collection_s_issued_entries_count(self):
+        book = register(
+            "COLLECTION B-1 27.1\nISSUED B-1 1-4 2027-01-07 a27.2\nWITHDRAWN B-1 1 n.d. 27.1\n"
+            "# ISSUED B-1 5 n.d. 27.1\nISSUED A 1 n.d. 27.1\n"
+        )
+        for number in ["27.1", "B-1", "1-4", "2027-01-07", "A27.2", None]:
+            self.assertIsNone(book.first_mention("B-1", number), number)
+
+    def test_an_accession_is_not_recorded_if_it_has_been_mentioned_since_it_was_looked_up(self):
+        book = register()
+        self.assertIsNone(book.first_mention("A", "27.1"))
+        add_by_hand("ISSUED A 1 n.d. not 27.1.2 but 27.1\n")
+        before = FILE.read_text()
+        self.assertRaisesRegex(RegisterError, "1-1 now mentions 27.1", book.record, "A", 2, 3, accession="27.1")
+        self.assertEqual(FILE.read_text(), before)
+
+
 class Remarks(unittest.TestCase):
     def test_a_remark_ends_the_line(self):
         book, date = register(), datetime.date(2026, 12, 31)
@@ -355,6 +382,7 @@ class AtEveryStep(unittest.TestCase):
                 for code in "AB":
                     self.assertEqual(book.collection(code), Register(FILE).collection(code), place)
                 self.assertEqual(book.entries_for("A", accession), Register(FILE).entries_for("A", accession), place)
+                self.assertEqual(book.first_mention("A", accession), Register(FILE).first_mention("A", accession), place)
             self.assertGreater(step, 30)
 
     def test_a_failure(self):
