@@ -254,6 +254,12 @@ class ChangedMeanwhile(Case):
     def test_the_register_has_a_mistyped_code_when_it_is_reopened(self):
         self.check_failure_to_reopen(lambda: REGISTER.write_text(REGISTER.read_text() + "ISSUED MS-21 41 n.d.\n"))
 
+    def test_an_accession_is_not_labelled_if_its_boxes_were_also_issued_by_hand_during_a_crash(self):
+        run = HeldRun(self, "OLD-1 3 27.1")
+        wait_until(lambda: REGISTER.read_text().endswith("[27.1]\n"))
+        REGISTER.write_text(REGISTER.read_text() + "ISSUED OLD-1 7 2027-01-07 by hand\n")
+        self.assertEqual((run.finish(), labelled(), ISSUED.exists()), ((1, []), [], False))
+
     def test_a_register_that_an_editor_has_replaced_is_read_before_the_next_entry(self):
         run = HeldRun(self, "MS-12 2", PAUSE, "MS-12 1")
         run.next_reason()

@@ -148,6 +148,35 @@ line 6: NEW-1 box 5
 END
 grep -q "Don't queue the others again\.$" err
 
+# The register also issues an accession's boxes on another line. New accruals carry on.
+start_afresh <<'END'
+ISSUED MS-12 31-33 2027-01-05 accrual [2027.014]
+ISSUED SOC-3 6-7 2027-01-05 accrual [2027.015]
+ISSUED NEW-1 1-2 2027-01-05 accrual [2027.016]
+ISSUED NEW-1 2-3 2027-01-06 accrual [2027.017]
+END
+expect_run 'MS-12 3 2027.014\nSOC-3 2 2027.015\nNEW-1 2 2027.016\nNEW-1 2 2027.017\nMS-12 1 2027.018\n' 1 2 <<'END'
+line 2: SOC-3 boxes 6-7, labels written: 1
+line 5: MS-12 box 41
+END
+grep -q '^line 1: not recorded: .*MS-12 boxes 31-33, but the register has boxes 1-40 ' err
+
+# That holds up one that was done before, too.
+save_register <<'END'
+ISSUED MS-12 41-41 2027-01-07 accrual [2027.018]
+ISSUED MS-12 42-44 2027-01-05 accrual [2027.014]
+ISSUED SOC-3 6-7 2027-01-05 accrual [2027.015]
+ISSUED SOC-3 5-6 1989-04-03 copied from the card index
+END
+expect_run 'MS-12 3 2027.014\nMS-12 1 2027.018\nSOC-3 2 2027.015\n' 1 4 --reprint <<'END'
+line 1: MS-12 boxes 42-44, labels written: 3
+line 2: MS-12 box 41, labels written: 1
+END
+grep -q '^line 3: not recorded' err
+cat archive/* > before
+expect_run 'SOC-3 2 2027.015\n' 1 0 < /dev/null
+cat archive/* | cmp before -
+
 # The box limit and a lost box hold up a reprint too.
 start_afresh <<'END'
 ISSUED MS-12 41-1540 2026-12-01 accrual [2026.096]
