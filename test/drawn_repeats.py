@@ -100,7 +100,9 @@ class Model:
         if others:
             return None, "different boxes"
         if any(set(line.boxes) & set(boxes) for line in issued if line.accession != accession):
-            return None, "isn't this accession's"
+            return None, "but issued.txt has"
+        if any(set(line.boxes) & set(boxes) for line in register if line.kind == "ISSUED" and line.accession != accession):
+            return None, f"{code} {shown(boxes)}, but the register has"
         if len(boxes) != count:
             return None, "a different count"
 
@@ -123,6 +125,11 @@ def check_no_harm(lines_before):
     for at, new in enumerate(register[lines_before:], lines_before):
         for line in register[:at]:
             assert not (new.accession and line.code == new.code and mentions(line, new.accession)), f"{new} is a second set after {line}"
+
+    for label in LABELS.read_text().splitlines():
+        code, box, _, accession = (label.split("\t") + [None])[:4]
+        issues = [line for line in register if (line.kind, line.code) == ("ISSUED", code) and int(box.removeprefix("Box ")) in line.boxes]
+        assert {line.accession for line in issues} == {accession}, f"{label!r} is for a box on {issues}"
 
 
 def check_run(rng, labelled):
@@ -191,5 +198,5 @@ def check(seed):
 for seed in range(int(sys.argv[1]) if len(sys.argv) > 1 else 100):
     print("seed", seed)
     check(seed)
-assert len(reached) == 12 and min(reached.values()) >= 5, reached
+assert len(reached) == 13 and min(reached.values()) >= 5, reached
 print(dict(reached))
