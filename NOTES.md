@@ -26,6 +26,8 @@ None.
     crashed just after writing it.
 15. No accession gets new boxes while an `ISSUED` remark of its collection in the register mentions
     its number.
+16. No box is labelled for an accession while the register also issues it on a line that isn't that
+    accession's.
 
 ## Other rules
 - A collection's code is one word, and its case matters. Its first box is number 1.
@@ -40,7 +42,8 @@ None.
 - A call that crashes the register is tried once more, and then its entry is given up.
 - If the register crashes while recording and then can't say whether it did, the entry is reported
   as not confirmed, with the numbers to look for, and gets no labels. So is one with a remark, if
-  the register then has its boxes without the whole remark.
+  the register then has its boxes without the whole remark, and one with an accession number, if any
+  of its boxes are then on a line that isn't its own too.
 - A write to the register that fails is undone, unless a cataloguer has added to the file meanwhile.
   It's then left there, and handled like a crash while recording.
 - If the command itself is killed, the accrual after the last one that it printed may be in the

@@ -13,9 +13,11 @@ can't be read does that whenever its collection is looked up. One with a card-in
 just after the collection's next entry has been written.
 """
 
+import bisect
 import codecs
 import contextlib
 import datetime
+import itertools
 import os
 import re
 import sys
@@ -146,6 +148,29 @@ class Register:
         line = self._mentions[code].get(accession.encode())
         return line and _span(line)
 
+    def overlap(self, code, accession):
+        """Returns (first, last) for an ISSUED entry that isn't an accession's but has one of its boxes, or None."""
+        own_spans = {_span(line) for line in self._accessions.get((code, accession), [])}
+        for own_first, own_last in sorted(own_spans):
+            issues, reach = self._issues_in_order(code)
+            for at in range(bisect.bisect_left(reach, own_first), len(issues)):
+                first, last, line = issues[at]
+                if first > own_last:
+                    break
+                if last >= own_first and _accession([_decode(word) for word in line.text.split()]) != accession:
+                    return first, last
+        return None
+
+    def _issues_in_order(self, code):
+        """Returns (first, last, line) for each ISSUED entry, and the highest box up to each of them.
+
+        record() needn't add to these, since its boxes are above every other entry's.
+        """
+        if code not in self._issues:
+            issues = sorted((*_span(line), line) for line in self._entries[code] if line.words[0] == "ISSUED")
+            self._issues[code] = issues, list(itertools.accumulate((last for _, last, _ in issues), max))
+        return self._issues[code]
+
     def remarks_on(self, code, first, last):
         """Returns all that follows the date, on each entry that begins as record()'s does for these boxes."""
         return [_decode(remark) for remark in self._remarks(code, first, last)]
@@ -255,6 +280,6 @@ class Register:
                 raise RegisterError(f"line {line.number} of the register names an unknown collection, {code}")
 
         self._titles, self._entries, self._accessions = titles, entries, accessions
-        self._collections, self._mentions = {}, {}  # These are worked out for a collection when they're first needed.
+        self._collections, self._mentions, self._issues = {}, {}, {}  # A collection's are worked out when needed.
         self._contents, self._line_count = bytearray(contents), len(lines)
         self._version = version

@@ -36,9 +36,10 @@ pub type Problem =
   | out_of_numbers
   | lost_box(BoxNumber)  // issued.txt has it, but the register's highest number is now lower.
   | disagreement(Disagreement)
-  | other_count(Span)              // The accession has these boxes already.
-  | cut_short(Span, number: Text)  // The register's line for these boxes may be this accession's.
-  | mentioned(Span, number: Text)  // The register's line for these boxes mentions its number.
+  | overlap(own: Span, other: Span)  // The register has the others on a line that isn't its own.
+  | other_count(Span)                // The accession has these boxes already.
+  | cut_short(Span, number: Text)    // The register's line for these boxes may be this accession's.
+  | mentioned(Span, number: Text)    // The register's line for these boxes mentions its number.
   | no_number_to_reprint
   | nothing_to_reprint
   | progress_error(Text)
@@ -129,13 +130,14 @@ fn find(register: Register, accession: Accession, kept: Ledger, noted: Progress)
       }
   }
 
-  // A repeat has the boxes that the register gives it, in a collection that isn't held up.
+  // A repeat has the boxes that the register gives it alone, in a collection that isn't held up.
   claim if succeeds and result is some(accrual) {
     accrual.is_repeat and any look_up(_, code, number) returned found {
       code == accrual.collection
         and number == accrual.number
         and not found.entries.is_empty()
         and (every entry in found.entries { entry.boxes == accrual.boxes })
+        and found.overlap is none
         and accrual.withdrawn == found.numbers.withdrawn
         and highest(found.numbers.issued) >= (kept.last_boxes.get(code) else 0)
     }
@@ -146,6 +148,10 @@ fn find(register: Register, accession: Accession, kept: Ledger, noted: Progress)
   }
 
   claim if fails :disagreement(_) { repeats.agreed_entry failed _ }
+  claim if fails :overlap(_, other) {
+    any look_up returned found { found.overlap == other }
+  }
+
   claim if fails :other_count(boxes) {
     boxes.last - boxes.first + 1 != accession.count
       and any repeats.agreed_entry returned some(entry) { entry.boxes == boxes }
@@ -175,6 +181,7 @@ fn find(register: Register, accession: Accession, kept: Ledger, noted: Progress)
   }
 
   entry = try agreed
+  if collection.overlap is some(other) { fail Problem.overlap(entry.boxes, other) }
   if entry.boxes.last - entry.boxes.first != accession.count - 1 {
     fail Problem.other_count(entry.boxes)
   }
@@ -219,6 +226,11 @@ fn was_recorded(register: Register, code: Str, boxes: Span, number: Str?, remark
       and (not result or number is none or any entry in found.entries { entry.boxes == boxes })
   }
 
+  // Boxes that were also issued by hand meanwhile aren't taken for this accession's.
+  claim if succeeds and result and number is not none {
+    last look_up(_, code, number) returned found and found.overlap is none
+  }
+
   claim if succeeds and result and remark is not none {
     last look_up(_, code, number, boxes) returned found
       and found.remarks.has(full_remark(number, remark))
@@ -230,6 +242,7 @@ fn was_recorded(register: Register, code: Str, boxes: Span, number: Str?, remark
       asked == code
         and (highest(found.numbers.issued) != boxes.last
           or (number is not none and not found.entries.any(entry => entry.boxes == boxes))
+          or (number is not none and found.overlap is not none)
           or (remark is not none and not found.remarks.has(full_remark(number, remark))))
         and highest(found.numbers.issued) != boxes.first - 1
     }
@@ -238,7 +251,8 @@ fn was_recorded(register: Register, code: Str, boxes: Span, number: Str?, remark
   collection = look_up(register, code, number, boxes) catch _ { fail Problem.unconfirmed(boxes) }
   latest = highest(collection.numbers.issued)
   if latest == boxes.first - 1 { return false }
-  is_its_own = number is none or collection.entries.any(entry => entry.boxes == boxes)
+  is_its_own = number is none
+    or (collection.entries.any(entry => entry.boxes == boxes) and collection.overlap is none)
   is_whole = remark is none or collection.remarks.has(full_remark(number, remark))
   if latest != boxes.last or not is_its_own or not is_whole { fail Problem.unconfirmed(boxes) }
   true

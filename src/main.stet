@@ -77,6 +77,9 @@ fn describe(problem: accruals.Problem, code: Str) -> Text {
       "not recorded: the register has lost {code} box {number}. Was an older copy saved over it?"
         + " See {issued.file_name} for the lines to copy back."
     :disagreement(disagreement) => "not recorded: {describe_disagreement(disagreement, code)}"
+    :overlap(own, other) =>
+      "not recorded: this accession has {code} {own}, but the register has {other} on a line that "
+        + "isn't this accession's"
     :other_count(boxes) => "refused: this accession already has {code} {boxes}, a different count"
     :cut_short(boxes, number) => "not recorded: the register's line for {code} {boxes} may be this accession's, cut short. If so,"
       + " make its remark \"accrual [{number}]\". If not, give it another remark."

@@ -51,7 +51,8 @@ class Register:
         )
         remarks = [] if started is None else self._register.remarks_on(code, started.first, started.last)
         mention = optional_span(self._register.first_mention(code, number))
-        return Collection(found.title, numbers, datetime.date.today(), entries, is_cut_short, remarks, mention)
+        overlap = optional_span(self._register.overlap(code, number))
+        return Collection(found.title, numbers, datetime.date.today(), entries, is_cut_short, remarks, mention, overlap)
 
     def record(self, code: str, boxes: Span, date: datetime.date, number: str | None, remark: str | None) -> None:
         with reporting_errors():

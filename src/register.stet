@@ -19,6 +19,8 @@ pub data Collection {
   is_cut_short: Bool = false,
   remarks: List<Text> = [],  // all that follows the date, on each ISSUED line for the started boxes
   mention: Span? = none,     // the boxes of the first ISSUED line whose remark mentions the number
+  // those of an ISSUED line that isn't the accession's, but has one of its boxes
+  overlap: Span? = none,
 }
 
 // The register didn't do what it was asked, and its file is as it was.

@@ -7,6 +7,7 @@ import errno
 import itertools
 import multiprocessing
 import os
+import random
 import runpy
 import sys
 import unittest
@@ -256,6 +257,29 @@ class Mentions(unittest.TestCase):
         before = FILE.read_text()
         self.assertRaisesRegex(RegisterError, "1-1 now mentions 27.1", book.record, "A", 2, 3, accession="27.1")
         self.assertEqual(FILE.read_text(), before)
+
+
+class Overlaps(unittest.TestCase):
+    def test_another_entry_with_one_of_an_accession_s_boxes_is_found_just_if_there_is_one(self):
+        rng = random.Random(1)
+        for _ in range(500):
+            spans = [(first, first + rng.choice([0, 0, 1, 2, 15])) for first in rng.choices(range(1, 30), k=8)]
+            entries = [(rng.choice(["ISSUED"] * 3 + ["WITHDRAWN"]), span, rng.choice(["1.1", "1.2", "1.3", "sic"])) for span in spans]
+            book = register("".join(f"{kind} A {first}-{last} 1998-03-02 accrual [{number}],\n" for kind, (first, last), number in entries))
+            issues = [(span, number) for kind, span, number in entries if kind == "ISSUED"]
+            for accession in ["1.1", "1.2", "1.3"]:
+                own = {box for (first, last), number in issues if number == accession for box in range(first, last + 1)}
+                others = [span for span, number in issues if number != accession and own & set(range(span[0], span[1] + 1))]
+                self.assertIn(book.overlap("A", accession), others or [None], entries)
+
+    def test_an_entry_that_is_added_later_is_seen(self):
+        book = register()
+        for box in [1, 2]:
+            book.record("A", box, box, accession=f"27.{box}")
+            self.assertIsNone(book.overlap("A", f"27.{box}"))
+        add_by_hand("ISSUED A 2-5 n.d.\n")
+        book.collection("A")
+        self.assertEqual((book.overlap("A", "27.1"), book.overlap("A", "27.2")), (None, (2, 5)))
 
 
 class Remarks(unittest.TestCase):
