@@ -55,3 +55,11 @@ printf 'MS-12\tBox 41\tMayor\nMS-12\tBox 42\tMayor\n' | diff - labels
 
 expect_exit 2 "$PROGRAM" queue --register missing --labels labels
 test ! -e missing/register.txt  # The sandbox makes the folder, but nothing starts a new register.
+
+# A collection's code may start with #, whether the register declares it or issued.txt has it.
+printf 'COLLECTION #12 Tram Company Records\nISSUED #12 1-5 1990-05-04\n' >> archive/register.txt
+echo 'ISSUED #14 1-2 2026-11-02 accrual' >> archive/issued.txt
+printf '#12 3\n# 12 3\n#MS-12 2\n#12 0\n#12 1 2027.014\n#12 1 2027.014\n#13 1\n#14 1\n' > queue
+expect_exit 1 "$PROGRAM" queue --register archive --labels labels
+printf 'line 1: #12 boxes 6-8\nline 5: #12 box 9\nline 6: #12 box 9, already done\n' | diff - out
+expect_text err 'every line is done except 4, 8.'
