@@ -17,7 +17,10 @@ REGISTER, QUEUE, LABELS = Path("archive/register.txt"), Path("queue"), Path("lab
 ISSUED = Path("archive/issued.txt")
 
 # Each is nearly another, and the last is never declared.
-*CODES, UNKNOWN = ["MS-1", "MS-12", "ms-1", "MS"]
+*CODES, UNKNOWN = ["MS-1", "MS-12", "ms-1", "#1", "#MS-12", "MS"]
+
+# A queue's line that starts with one of these is a comment, even though # is declared.
+COMMENTS = ["#", "# #1", "##1", "#12", "#MS-1"]
 
 # Counts what the draws have led to, so that they can't drift into testing nothing.
 reached = Counter()
@@ -47,8 +50,8 @@ def draw_entry(rng, code, collection):
 
 def draw_register(rng):
     model = {code: Collection() for code in CODES}
-    lines = [f"COLLECTION {code} Papers of {code}" for code in CODES] + ["", "# ISSUED MS-1 700 n.d."]
-    lines += [draw_entry(rng, code, model[code]) for code in rng.choices(CODES, k=rng.randrange(14))]
+    lines = [f"COLLECTION {code} Papers of {code}" for code in CODES] + ["COLLECTION # Hashes", "", "# ISSUED MS-1 700 n.d."]
+    lines += [draw_entry(rng, code, model[code]) for code in rng.choices(CODES, k=rng.randrange(23))]
     rng.shuffle(lines)
     line_end = rng.choice(["\n", "\r\n", "\r"])
     REGISTER.write_bytes((line_end.join(lines) + rng.choice(["", line_end])).encode())
@@ -61,7 +64,9 @@ def expected_outcome(model, queue):
     done, left, entries, labels = [], {}, [], []
     for line, (code, count) in enumerate(queue, 1):
         collection = model.get(code)
-        if count == 0:
+        if code in COMMENTS:
+            reached["a comment"] += 1
+        elif count == 0:
             left[line] = "refused: an accrual needs at least one box"
         elif collection is None:
             left[line] = f"refused: there's no collection {code}"
@@ -112,21 +117,26 @@ def check(seed):
     rng = random.Random(seed)
     model = draw_register(rng)
     for _day in range(2):
-        queue = [(rng.choice(CODES * 3 + [UNKNOWN]), rng.choice([0, 1, 1, 2, 3, 40])) for _ in range(rng.randrange(7))]
+        queue = [(rng.choice(CODES * 3 + [UNKNOWN] * 2 + COMMENTS), rng.choice([0, 1, 1, 2, 3, 40])) for _ in range(rng.randrange(10))]
         inputs = f"seed {seed}, with the queue {queue} and the register {REGISTER.read_bytes()}"
         expected, actual = expected_outcome(model, queue), actual_outcome(queue)
         assert actual == expected, f"{inputs}\nexpected {expected}\nbut got  {actual}"
 
 
 def check_saved_over(seed):
-    """Whatever is saved over the register between runs, no two labels are for the same box."""
+    """Whatever is saved over the register between runs, no two labels are for the same box, and no entry is skipped."""
     rng = random.Random(seed)
     draw_register(rng)
     copies, labels = [], Counter()
     for _day in range(4):
         copies.append(REGISTER.read_bytes())
         queue = [(rng.choice(CODES), rng.choice([1, 2, 40])) for _ in range(4)]
-        labels.update(actual_outcome(queue)["labels"])
+        outcome = actual_outcome(queue)
+        reported = [line for line in outcome["done"] + outcome["errors"] if line.startswith("line ")]
+        known = REGISTER.read_bytes().split() + read_issued().split()
+        wanted = [f"line {at}" for at, (code, _) in enumerate(queue, 1) if code.encode() in known or not code.startswith("#")]
+        assert sorted(line.split(":")[0] for line in reported) == wanted, f"seed {seed} reports {reported} for {queue}"
+        labels.update(outcome["labels"])
         assert set(labels.values()) <= {1}, f"seed {seed} repeats {labels.most_common(1)}"
         lines, lost_code = rng.choice(copies).splitlines(), rng.choice(CODES + [UNKNOWN] * 4).encode()
         REGISTER.write_bytes(b"\n".join(line for line in lines if lost_code not in line.split()))
@@ -137,5 +147,5 @@ for seed in range(int(sys.argv[1]) if len(sys.argv) > 1 else 80):
     check(seed)
     if seed % 4 == 0:
         check_saved_over(seed)
-assert len(reached) == 4 and min(reached.values()) >= 10, reached
+assert len(reached) == 5 and min(reached.values()) >= 10, reached
 print(dict(reached))
