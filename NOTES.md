@@ -31,7 +31,6 @@ None.
 
 ## Other rules
 - A collection's code is one word, and its case matters. Its first box is number 1.
-- A code that starts with `#` can't be queued, since its line is skipped as a comment.
 - A number that the register lists only as withdrawn counts as issued.
 - A line of the queue that can't be understood, or whose numbers would pass 2^63 - 1, is refused
   like one for zero boxes.

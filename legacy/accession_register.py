@@ -119,6 +119,10 @@ class Register:
         self._path = path
         self._load()
 
+    def codes(self):
+        """Returns the code of each collection, as the file was last read. No entry can crash this."""
+        return list(self._titles)
+
     def collection(self, code):
         """Returns the Collection with this code, or None if there isn't one."""
         with _opening():

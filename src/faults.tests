@@ -30,7 +30,7 @@ fn with_next_fault<R: Any, E>(call: fn() -> R fails E) -> R {
 pub data CrashingRegisters {}
 
 pub CrashingRegisters is Registers {
-  forward open
+  forward open, codes
 
   fn look_up(self, register: Register, code: Str, number: Str?, started: Span?) -> Collection?
       fails RegisterError {

@@ -17,6 +17,8 @@ type Line = skipped | entry(code: Text, Entry) | unreadable
 const line_ends = ascii_set("\r\n")
 pub const spaces = ascii_set(" \t\u{b}\u{c}")
 
+pub fn decode(word: [u8]) -> Text { word.utf8() else Text.from_latin1(word) }
+
 fn is_date(word: [u8]) -> Bool {
   shape = word.map(byte => if byte.is_digit() { u8('0') } else { byte })
   shape == "0000-00-00".bytes or shape == "c.0000".bytes or shape == "n.d.".bytes
@@ -39,7 +41,7 @@ fn parse_entry(words: [[u8]]) -> Line? {
   if kind != "ISSUED".bytes or not is_date(date) { return none }
 
   entry = Entry { boxes: try parse_span(boxes), number: parse_accession_number(words) }
-  :entry(code.utf8() else Text.from_latin1(code), entry)
+  :entry(decode(code), entry)
 }
 
 fn parse_line(text: [u8]) -> Line {

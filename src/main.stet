@@ -445,8 +445,9 @@ fn run(options: Options) -> u8 {
       and io.lock returned _
       and (last progress.read returned found and identical(found, noted))
       and (last issued.read returned kept and identical(kept, issued_before))
+      and last Registers.codes returned declared
       and any io.read(path) returned contents {
-        path == options.queue.path() and entries == queue.entries(contents)
+        path == options.queue.path() and entries == queue.entries(contents, declared, issued_before)
       }
   }
 
@@ -499,7 +500,7 @@ fn run(options: Options) -> u8 {
 
   work_through(
     opened,
-    queue.entries(contents),
+    queue.entries(contents, opened.codes(), issued_before),
     issued_before,
     options.issued_file(),
     options.labels.path(),

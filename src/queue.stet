@@ -1,5 +1,6 @@
 // Reads the day's queue, which has a line such as `MS-12 40 2027.014 -- gift` for each accession.
 import ./issued
+import ./ledger { Ledger }
 import ./numbering { BoxCount }
 
 // Without an accession number, it's a new delivery every time that it's queued.
@@ -44,21 +45,31 @@ spec fn lines_of(contents: [u8]) -> [[u8]] {
   (contents.strip_prefix(byte_order_mark) else contents).split('\n').remaining()
 }
 
-spec fn is_skipped(line: [u8]) -> Bool {
+// It's decoded as the register's are, so that a code in Latin-1 is refused and not skipped.
+fn first_word(text: [u8]) -> Text { issued.decode(text.words().first() else "") }
+
+spec fn is_skipped(line: [u8], declared: Set<Text>, kept: Ledger) -> Bool {
   text = line.trim()
-  text.size == 0 or (text[0] == '#' and not text.has('\r'))
+  word = first_word(text)
+  text.size == 0
+    or (text[0] == '#'
+      and not text.has('\r')
+      and (word == "#" or (not declared.has(word) and kept.entries_of(word).size == 0)))
 }
 
-// Returns the lines that aren't blank or comments.
-pub fn entries(contents: [u8]) -> List<Entry> {
+// Returns the lines that aren't blank or comments. A line that starts with # isn't a comment if its
+// first word is a code that the register has `declared`, or that issued.txt has.
+pub fn entries(contents: [u8], declared: Set<Text>, kept: Ledger) -> List<Entry> {
+  from contents
+
   // No line is lost or taken twice, and each entry has its own line's number and text.
   claim every at, line in lines_of(contents) {
-    is_skipped(line) or any entry in result { entry.line_number == at + 1 }
+    is_skipped(line, declared, kept) or any entry in result { entry.line_number == at + 1 }
   }
 
   claim every entry in result {
     lines_of(contents).get(entry.line_number - 1) is some(line)
-      and not is_skipped(line)
+      and not is_skipped(line, declared, kept)
       and entry.text == line.trim()
   }
 
@@ -68,9 +79,11 @@ pub fn entries(contents: [u8]) -> List<Entry> {
   for line in (contents.strip_prefix(byte_order_mark) else contents).split('\n') {
     line_number += 1
     text = line.trim()
+    word = first_word(text)
+    is_code = word != "#" and (declared.has(word) or not kept.entries_of(word).is_empty())
 
     // After a lone CR, an editor may show what follows as entries, so they can't go unmentioned.
-    is_comment = text.starts_with("#") and not text.has('\r')
+    is_comment = text.starts_with("#") and not is_code and not text.has('\r')
     if not text.is_empty() and not is_comment { found.push(Entry { line_number, text }) }
   }
 

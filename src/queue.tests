@@ -1,23 +1,39 @@
+import ./numbering { span }
+
 const no_limit = Int.max_value()
+
+fn entries_in(contents: [u8]) -> List<Entry> { entries(contents, Set(), Ledger()) }
 
 fn read(text: [u8], max_boxes: BoxCount = no_limit) -> Accession {
   Entry { line_number: 1, text }.accession(max_boxes)
 }
 
 test "blank lines and comments are skipped, but counted" {
-  found = entries("\u{feff}# Tuesday\r\nMS-12 40\r\n\r\n  # later\n\tSOC-3   2")
+  found = entries_in("\u{feff}# Tuesday\r\nMS-12 40\r\n\r\n  # later\n\tSOC-3   2")
   expect found.map(entry => entry.line_number) == [2, 5]
   expect found[0].accession(no_limit) == Accession { collection: "MS-12", count: 40 }
   expect found[1].accession(no_limit) == Accession { collection: "SOC-3", count: 2 }
 }
 
 test "a queue whose lines end in CR alone is refused, even if it starts with a comment" {
-  found = entries(each("# Tuesday\rMS-12 40\rSOC-3 1\r", "MS-12 40\rSOC-3 1\r"))
+  found = entries_in(each("# Tuesday\rMS-12 40\rSOC-3 1\r", "MS-12 40\rSOC-3 1\r"))
   expect found.size == 1
   expect found[0].accession(no_limit) fails :lone_return
 }
 
-test "an empty queue has no entries" { expect entries("").is_empty() }
+test "a line that starts with # is an entry just if its first word is a code that either file has" {
+  var kept = Ledger()
+  for code in ["#14", "#"] {
+    kept.note(code, ledger.Entry { boxes: span(0, 0), number: none })
+  }
+
+  declared = Set.of([Text("#12"), "#", "#Café", "13"])
+  text =
+    concat([" #12\t3\n#14 1\n#12\n#Caf", [0xe9], " 1\n#13 1\n# 12 3\n#\n#123 1\n##12 1\n#12, 3"])
+  expect entries(text, declared, kept).map(entry => entry.line_number) == [1, 2, 3, 4]
+}
+
+test "an empty queue has no entries" { expect entries_in("").is_empty() }
 
 test "zero boxes are refused" { expect read(each("MS-12 0", "MS-12 000")) fails :zero_boxes }
 
@@ -109,7 +125,7 @@ test "a count is accepted up to the limit" (limit: BoxCount) {
 }
 
 test "a damaged entry doesn't disturb the next one" (damage: List<u8>) {
-  found = entries(concat(["MS-", damage, " 4\nSOC-3 2"]))
+  found = entries_in(concat(["MS-", damage, " 4\nSOC-3 2"]))
   for entry in found {
     _ = entry.accession(no_limit) catch _ {}
   }

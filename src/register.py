@@ -36,6 +36,9 @@ class Register:
         with reporting_errors():
             return Register(os.path.join(folder, name))
 
+    def codes(self) -> set[str]:
+        return set(self._register.codes())
+
     def look_up(self, code: str, number: str | None, started: Span | None) -> Collection | None:
         with reporting_errors():
             found = self._register.collection(code)

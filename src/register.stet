@@ -37,6 +37,9 @@ pub foreign type Register
 pub port Registers {
   Register.open(folder: grants.Writable, name: Str) -> Register fails RegisterError
 
+  // The codes that it declared when it was last read.
+  Register.codes(self) readonly -> Set<Text>
+
   Register.look_up(self, code: Str, number: Str?, started: Span?) readonly -> Collection?
     fails RegisterError
     // Numbering from a highest number that's too low would use a withdrawn one again.

@@ -283,6 +283,17 @@ class ChangedMeanwhile(Case):
         self.assertIn("has lost MS-12 box 42.", second.stderr.read())
         self.assertEqual(labelled(), ["MS-12 41", "MS-12 42"])
 
+    def test_a_code_counts_if_it_is_declared_when_the_run_s_turn_comes(self):
+        first = HeldRun(self, PAUSE, "#12 1")
+        first.next_reason()
+        QUEUE.write_text("#12 3\n")
+        second = self.enterContext(subprocess.Popen(COMMAND, stdout=subprocess.PIPE, text=True))
+        self.addCleanup(second.kill)
+        time.sleep(0.5)  # It has read its queue, and waits for the lock.
+        REGISTER.write_text(ORIGINAL + "COLLECTION #12 Trams\n")
+        self.assertEqual(first.finish(), (1, []))
+        self.assertEqual(second.stdout.read(), "line 1: #12 boxes 1-3\n")
+
     def test_a_run_does_not_reuse_its_numbers_after_an_older_copy_is_saved(self):
         run = HeldRun(self, "MS-12 2", PAUSE, "MS-12 1", "OLD-1 1")
         run.next_reason()

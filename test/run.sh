@@ -63,3 +63,10 @@ printf '#12 3\n# 12 3\n#MS-12 2\n#12 0\n#12 1 2027.014\n#12 1 2027.014\n#13 1\n#
 expect_exit 1 "$PROGRAM" queue --register archive --labels labels
 printf 'line 1: #12 boxes 6-8\nline 5: #12 box 9\nline 6: #12 box 9, already done\n' | diff - out
 expect_text err 'every line is done except 4, 8.'
+
+# Only the collection's own lines are left if it crashes the register.
+echo 'ISSUED #12 1-14a n.d.' >> archive/register.txt
+printf '#12 1\n#13 1\nMS-12 1\n' > queue
+expect_exit 1 "$PROGRAM" queue --register archive --labels labels
+expect_text err 'line 1: not recorded: the register keeps failing on #12'
+expect_text err 'every line is done except 1.'
