@@ -670,3 +670,19 @@ test "a new accession is left if a remark mentions it, even one from this run" w
     expect read_file(progress_path) == "STARTED MS-12 41-41 [27.1]\nLABELLED MS-12 41-41 [27.1]\n"
   })
 }
+
+fn cut_short(line: Str) -> Text {
+  "accrue: the labels file's last line may be cut short, and needs checking before printing: \"{line}\"\n"
+}
+
+test "a label that an interrupted run left unfinished is warned of" with scenarios {
+  with_tool(() => {
+    sample_register().record("MS-12", span(41, 1040), sample_date, "2027.014", none)
+    write_file(issued_path, "ISSUED MS-12 41-1040 2027-01-05 accrual [2027.014]\n")
+    write_file("labels", "MS-12\tBox 999\tPapers of Mayor Ada Brandt\t2027.014\nMS-12\tBox 10")
+    expect run_queue("MS-12 1000 2027.014") == CommandResult {
+      stdout: "line 1: MS-12 boxes 41-1040, labels written: 1000\n",
+      stderr: cut_short("MS-12\tBox 10"),
+    }
+  })
+}
