@@ -1,7 +1,8 @@
 // These tests run main on a simulated machine. It calls the real Python, which gets its own copy of
 // testdata/archive.
 import server/scenarios {
-  CommandResult, main_host, read_file, run_command, set_disk_fault, start_command, write_file,
+  CommandResult, main_host, read_file, read_file_bytes, run_command, set_disk_fault, start_command,
+  write_file,
 }
 import sim
 import ./faults { CrashingRegisters, Fault, FaultScript, Faults }
@@ -684,5 +685,24 @@ test "a label that an interrupted run left unfinished is warned of" with scenari
       stdout: "line 1: MS-12 boxes 41-1040, labels written: 1000\n",
       stderr: cut_short("MS-12\tBox 10"),
     }
+  })
+}
+
+test "wherever the labels were cut, the next run warns just once, and is otherwise the same"
+    with scenarios {
+  with_tool(() => {
+    whole = "Z\tBox 9\tZoë\nZ\tBox 10\tZoë\n".bytes
+    before = whole[..each(0..=whole.size)]
+    write_file("labels", before)
+    last_line = before.split('\n').last() else ""
+    (text, exit_code, added) =
+      each(("", 0, ""), ("NEW-1 0", 1, ""), ("NEW-1 1", 0, "NEW-1\tBox 1\tParish Magazines\n"))
+    result = run_queue(text)
+    warning = if last_line.is_empty() { "" } else { cut_short(last_line.utf8_lossy()) }
+    expect result.stderr.strip_prefix(warning)?.contains("cut short") == false
+    expect Int(result.exit_code) == exit_code
+    ending = if last_line.is_empty() { "" } else { "\n" }
+    expect read_file_bytes("labels") == concat([before, ending, added])
+    expect run_queue("") == CommandResult {}
   })
 }
