@@ -86,4 +86,6 @@ None.
 - The labels file can't be the queue, the register, issued.txt or progress.txt. It's created even if
   every entry is refused. A link to one of the last two is refused even if that file is missing, and
   leaves it there, empty.
+- A CR counts as a line ending in the labels file. A last line that isn't UTF-8 is quoted with U+FFFD
+  for its bad bytes. A line that another register's run cuts short during this one isn't warned of.
 - A missing register is never started afresh, though a mistyped `--register` leaves an empty folder.

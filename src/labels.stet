@@ -6,7 +6,33 @@ import ./accruals { Accrual }
 // An accrual can be of any size, so its labels are written about this much at a time.
 const batch_bytes = 1 << 20
 
-// Creates the file if it's missing, and fails if it can't be written.
+// The file may be large, so it's searched from its end, this much at a time.
+const search_bytes = 1 << 16
+
+// Returns the file's last line if that has no line ending, as when a run was killed while writing
+// it.
+pub fn unended_line(path: Path) -> Text? {
+  if io.stat(path)?.kind is not some(:file) { return none }
+  file = io.open(path)
+  file.lock(shared: true)  // A run on another register may be in the middle of a write.
+  size = file.size()
+  var start = size
+  while start > 0 {
+    at = max(start - search_bytes, 0)
+    piece = try file.read_exact(at, start - at)  // If the file has shrunk, the line has gone.
+    if piece.find_last_where(byte => byte is '\n' | '\r') is some(ending) {
+      start = at + ending + 1
+      break
+    }
+
+    start = at
+  }
+
+  if start == size { return none }
+  (try file.read_exact(start, size - start)).utf8_lossy()
+}
+
+// Creates the file if it's missing, ends any unended line, and fails if it can't be written.
 pub fn prepare(file: Path) { io.append_lines(file, "") }
 
 pub fn write(file: Path, accrual: Accrual) {

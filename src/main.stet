@@ -433,6 +433,10 @@ fn refuse_labels() -> u8 {
   )
 }
 
+fn cut_short_warning(line: Str) -> Text {
+  "accrue: the labels file's last line may be cut short, and needs checking before printing: \"{line}\""
+}
+
 fn run(options: Options) -> u8 {
   // It works through the whole of the queue that was named, once it's this run's turn.
   claim before work_through(
@@ -470,6 +474,15 @@ fn run(options: Options) -> u8 {
         or accrual.boxes.first > (kept.last_boxes.get(accrual.collection) else 0))
   }
 
+  // A line that may be cut short is warned of before it's ended, which would hide it.
+  claim before labels.prepare(file) {
+    io.lock returned _
+      and last labels.unended_line(file) returned found
+      and if found is some(line) { io.print_error(cut_short_warning(line)) called }
+  }
+
+  claim before labels.write { labels.prepare(options.labels.path()) returned _ }
+
   claim before labels.prepare { labels_would_spoil_an_input(options) returned false }
   claim before work_through {
     after labels.prepare returned _ { labels_would_spoil_an_input(options) returned false }
@@ -493,6 +506,10 @@ fn run(options: Options) -> u8 {
   var noted = progress.read(options.progress_file())
   folder = grants.writable(options.register.path())
   opened = reopen.after_crash(() => Register.open(folder, register.file_name))
+  if labels.unended_line(options.labels.path()) is some(line) {
+    io.print_error(cut_short_warning(line))
+  }
+
   labels.prepare(options.labels.path())
 
   // A link to a missing issued.txt, or its name in another case, shows only once the file exists.

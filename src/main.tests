@@ -706,3 +706,13 @@ test "wherever the labels were cut, the next run warns just once, and is otherwi
     expect run_queue("") == CommandResult {}
   })
 }
+
+test "the warning has the whole of a long line, and a CR ends a line too" with scenarios {
+  with_tool(() => {
+    line = "x".repeat(each(1, 65_535, 65_536, 65_537, 200_000))
+    write_file("labels", each("", "a\n", "a\r") + line)
+    expect run_queue("", each("", "--reprint")) == CommandResult { stderr: cut_short(line) }
+    write_file("labels", line + each("\r", "\r\n"))
+    expect run_queue("") == CommandResult {}
+  })
+}

@@ -2,6 +2,7 @@
 """Kills the built program in mid-queue, and changes the register under it. It runs in an empty folder."""
 
 import contextlib
+import fcntl
 import itertools
 import os
 import random
@@ -293,6 +294,17 @@ class ChangedMeanwhile(Case):
         REGISTER.write_text(ORIGINAL + "COLLECTION #12 Trams\n")
         self.assertEqual(first.finish(), (1, []))
         self.assertEqual(second.stdout.read(), "line 1: #12 boxes 1-3\n")
+
+    def test_a_label_that_a_run_on_another_register_is_writing_is_not_taken_for_one_cut_short(self):
+        QUEUE.write_text("MS-12 1\n")
+        with LABELS.open("ab", buffering=0) as labels:
+            fcntl.flock(labels, fcntl.LOCK_EX)
+            labels.write(b"B-1\tBox 10")
+            run = self.enterContext(subprocess.Popen(COMMAND, stdout=subprocess.DEVNULL, stderr=subprocess.PIPE, text=True))
+            self.addCleanup(run.kill)
+            time.sleep(0.5)  # It reaches the labels meanwhile.
+            labels.write(b"0\tBakery\n")
+        self.assertEqual((run.stderr.read(), run.wait(), labelled()), ("", 0, ["B-1 100", "MS-12 41"]))
 
     def test_a_run_does_not_reuse_its_numbers_after_an_older_copy_is_saved(self):
         run = HeldRun(self, "MS-12 2", PAUSE, "MS-12 1", "OLD-1 1")

@@ -70,3 +70,9 @@ printf '#12 1\n#13 1\nMS-12 1\n' > queue
 expect_exit 1 "$PROGRAM" queue --register archive --labels labels
 expect_text err 'line 1: not recorded: the register keeps failing on #12'
 expect_text err 'every line is done except 1.'
+
+# Labels that go to a pipe or a device aren't read back.
+echo 'MS-12 1' > queue
+"$PROGRAM" queue --register archive --labels /dev/stdout | cat > out
+printf 'MS-12\tBox 44\tMayor\nline 1: MS-12 box 44\n' | diff - out
+expect_exit 0 "$PROGRAM" queue --register archive --labels /dev/null
