@@ -53,7 +53,7 @@ class Register:
             and self._register.may_be_cut_short(code, started.first, started.last, number)
         )
         remarks = [] if started is None else self._register.remarks_on(code, started.first, started.last)
-        mention = optional_span(self._register.first_mention(code, number))
+        mention = None if entries else optional_span(self._register.first_mention(code, number))
         overlap = optional_span(self._register.overlap(code, number))
         return Collection(found.title, numbers, datetime.date.today(), entries, is_cut_short, remarks, mention, overlap)
 

@@ -18,8 +18,9 @@ pub data Collection {
   // It has none, but the line for its started boxes may be part of one.
   is_cut_short: Bool = false,
   remarks: List<Text> = [],  // all that follows the date, on each ISSUED line for the started boxes
-  mention: Span? = none,     // the boxes of the first ISSUED line whose remark mentions the number
-  // those of an ISSUED line that isn't the accession's, but has one of its boxes
+  // If it has no entries, the boxes of the first ISSUED line whose remark mentions its number.
+  mention: Span? = none,
+  // The boxes of an ISSUED line that isn't the accession's, but has one of its boxes.
   overlap: Span? = none,
 }
 
