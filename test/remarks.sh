@@ -1,36 +1,14 @@
 #!/bin/sh
 # Runs queues with remarks, and reads what both files get.
 set -eu
-
-cat > original <<'END'
-COLLECTION MS-12 Papers of Mayor Ada Brandt
-ISSUED MS-12 1-40 1998-03-02 first deposit
-WITHDRAWN MS-12 39-40 2004-11-30 returned to the family
-COLLECTION SOC-3 Records of the Harbour Rowing Society
-ISSUED SOC-3 1-4 1987-06-15
-WITHDRAWN SOC-3 7 1990-01-22 mould
-COLLECTION NEW-1 Parish Magazines
-COLLECTION OLD-2 Guild Minutes
-ISSUED OLD-2 1-6 c.1962
-END
-
-start_afresh() { rm -rf archive; mkdir archive; cp original archive/register.txt; }
-
-# Runs a queue, and checks the exit code and, by standard input, the report.
-expect_run() {
-  printf "$1" > queue
-  code=0
-  "$PROGRAM" queue --register archive --labels labels ${3-} > out 2> err < /dev/null || code=$?
-  diff - out
-  test "$code" = "$2"
-}
+. "$(dirname "$0")/common.sh"
 
 # Checks that issued.txt has the lines on standard input, with dates after their boxes.
 expect_issued() { cut -d ' ' -f 1-3,5- archive/issued.txt > undated; diff - undated; }
 expect_same_in_register() { cat original archive/issued.txt | cmp - archive/register.txt; }
 
 # OLD-2 crashes the register just after its line is written.
-start_afresh
+start_afresh < /dev/null
 expect_run 'MS-12 40 2027.014 -- gift of the Brandt family\nSOC-3 1 -- found in the boathouse
 OLD-2 4 A27/16 -- don de la Société, bay 4\n' 0 <<'END'
 line 1: MS-12 boxes 41-80
@@ -59,7 +37,7 @@ ISSUED SOC-3 9-9 accrual found in the boathouse
 END
 expect_same_in_register
 
-start_afresh
+start_afresh < /dev/null
 expect_run 'MS-12 2 --\nMS-12 2 2027.020 -- \t\nMS-12 2 gift of the family\nMS-12 2 2027.020 gift
 MS-12 2 --gift\nMS-12 -- 2\nMS-12 2 boxes -- gift\nMS-12 0 -- empty\nMS-99 1 -- stray
 MS-12 1001 -- a lorry load\nMS-12\t2\t--\tbay 4  --  shelf # 3 \n' 1 <<'END'
@@ -70,8 +48,7 @@ echo 'ISSUED MS-12 41-42 accrual bay 4 -- shelf # 3' | expect_issued
 expect_same_in_register
 
 # An accession that was entered by hand keeps its own remark, and issued.txt gets neither.
-start_afresh
-echo 'ISSUED MS-12 41-45 2026-12-01 accrual [2026.090] shelved in bay 4' >> archive/register.txt
+echo 'ISSUED MS-12 41-45 2026-12-01 accrual [2026.090] shelved in bay 4' | start_afresh
 cp archive/register.txt before
 expect_run 'MS-12 5 2026.090 -- bay 7\r\nMS-12 6 2026.090 -- one more turned up\r
 NEW-1 2 2027.021 -- back numbers\r\nNEW-1 2 2027.021 -- back numbers, damp\r\n' 1 <<'END'
@@ -87,7 +64,7 @@ END
 tail -n 1 archive/issued.txt | cat before - | cmp - archive/register.txt
 
 # A remark has no limit. This one is 10 MB, and is checked after a crash.
-start_afresh
+start_afresh < /dev/null
 yes 'Société' | head -n 1000000 | paste -s -d ' ' > remark
 { printf 'OLD-2 1 -- '; cat remark; } > queue
 "$PROGRAM" queue --register archive --labels labels > out 2> err
