@@ -5,16 +5,12 @@ The registers have overlaps, entries out of order, withdrawn numbers above the i
 kinds of old entry, so the crashes are real. To draw more, give a number of seeds as the argument.
 """
 
-import os
 import random
-import subprocess
 import sys
 from collections import Counter
 from dataclasses import dataclass, field
-from pathlib import Path
 
-REGISTER, QUEUE, LABELS = Path("archive/register.txt"), Path("queue"), Path("labels")
-ISSUED = Path("archive/issued.txt")
+from common import ARCHIVE, ISSUED, LABELS, QUEUE, REGISTER, run_program
 
 # Each is nearly another, and the last is never declared.
 *CODES, UNKNOWN = ["MS-1", "MS-12", "ms-1", "#1", "#MS-12", "MS"]
@@ -98,8 +94,7 @@ def actual_outcome(queue):
     QUEUE.write_text("".join(f"{code} {count}\n" for code, count in queue))
     LABELS.unlink(missing_ok=True)
     before, issued_before = REGISTER.read_bytes(), read_issued()
-    command = [os.environ["PROGRAM"], QUEUE, "--register", REGISTER.parent, "--labels", LABELS]
-    run = subprocess.run(command, capture_output=True, text=True, timeout=60)
+    run = run_program()
     after = REGISTER.read_bytes()
     assert after.startswith(before), f"{before} became {after}"
     assert read_issued() == issued_before + after[len(before):].lstrip(b"\n"), f"{read_issued()} isn't as in {after}"
@@ -142,7 +137,7 @@ def check_saved_over(seed):
         REGISTER.write_bytes(b"\n".join(line for line in lines if lost_code not in line.split()))
 
 
-REGISTER.parent.mkdir(exist_ok=True)
+ARCHIVE.mkdir(exist_ok=True)
 for seed in range(int(sys.argv[1]) if len(sys.argv) > 1 else 80):
     check(seed)
     if seed % 4 == 0:

@@ -11,11 +11,8 @@ import signal
 import subprocess
 import time
 import unittest
-from pathlib import Path
 
-REGISTER, QUEUE, LABELS = Path("archive/register.txt"), Path("queue"), Path("labels")
-ISSUED, PROGRESS = Path("archive/issued.txt"), Path("archive/progress.txt")
-COMMAND = [os.environ["PROGRAM"], QUEUE, "--register", REGISTER.parent, "--labels", LABELS]
+from common import ARCHIVE, COMMAND, ISSUED, LABELS, PROGRESS, QUEUE, REGISTER, run_program
 
 # OLD-1's date crashes the register just after its next entry is written.
 ORIGINAL = """\
@@ -46,7 +43,20 @@ def wait_until(is_ready):
 
 def run_to_the_end(queue):
     QUEUE.write_text(queue)
-    return subprocess.run(COMMAND, capture_output=True, text=True, timeout=60, check=True).stdout.splitlines()
+    return run_program(check=True).stdout.splitlines()
+
+
+def run_and_kill(delay):
+    """Kills a run this many seconds after it first reports new work. Returns its exit code, and its report from there."""
+    with subprocess.Popen(COMMAND, stdout=subprocess.PIPE, text=True) as process:
+        lines = list(itertools.islice((line for line in process.stdout if "already done" not in line), 1))
+        time.sleep(delay)
+        # A write that's under way gets to finish. KilledWithAccessionNumbers and legacy.py cut one short.
+        process.send_signal(signal.SIGSTOP)
+        time.sleep(0.01)
+        process.kill()
+        lines += process.stdout
+    return process.returncode, lines
 
 
 def full_pipe():
@@ -89,7 +99,7 @@ class HeldRun:
 
 class Case(unittest.TestCase):
     def setUp(self):
-        REGISTER.parent.mkdir(exist_ok=True)
+        ARCHIVE.mkdir(exist_ok=True)
         REGISTER.write_text(ORIGINAL)
         ISSUED.unlink(missing_ok=True)
         PROGRESS.unlink(missing_ok=True)
@@ -111,15 +121,9 @@ class Killed(Case):
         QUEUE.write_text("MS-12 2\n" * 10_000)  # Its report overflows a pipe, so it can't finish first.
         rng, printed, in_doubt = random.Random(1), [], set()
         for _ in range(25):
-            with subprocess.Popen(COMMAND, stdout=subprocess.PIPE, text=True) as process:
-                lines = [process.stdout.readline()]
-                time.sleep(rng.uniform(0, 0.02))
-                # A write that's under way gets to finish. legacy.py cuts one short at every byte.
-                process.send_signal(signal.SIGSTOP)
-                time.sleep(0.01)
-                process.kill()
-                lines += process.stdout
-            self.assertEqual(process.returncode, -9)
+            exit_code, lines = run_and_kill(rng.uniform(0, 0.02))
+            self.assertEqual(exit_code, -9)
+            self.assertTrue(lines)
             printed += [int(line.split()[-1].split("-")[0]) for line in lines]
             in_doubt.add(printed[-1] + 2)
 
@@ -163,7 +167,7 @@ class KilledWithAccessionNumbers(Case):
         whole = REGISTER.read_text()
         for end in range(whole.index(" accrual"), whole.index("]") + 1):
             REGISTER.write_text(whole[:end])
-            run = subprocess.run(COMMAND, capture_output=True, text=True, timeout=60)
+            run = run_program()
             self.assertIn("line 1: not recorded: the register's line for OLD-1 boxes 7-9 may be", run.stderr)
             self.assertEqual((run.returncode, REGISTER.read_text(), labelled()), (1, whole[:end], []))
 
@@ -193,15 +197,8 @@ class RunAgain(Case):
         QUEUE.write_text("".join(f"MS-12 2 27.{n}\n" for n in range(count)))
         rng = random.Random(1)
         for _ in range(40):
-            with subprocess.Popen(COMMAND, stdout=subprocess.PIPE, text=True) as process:
-                lines = [next((line for line in process.stdout if "already done" not in line), "")]
-                time.sleep(rng.uniform(0, 0.005))
-                # A write that's under way gets to finish. KilledWithAccessionNumbers cuts one short.
-                process.send_signal(signal.SIGSTOP)
-                time.sleep(0.01)
-                process.kill()
-                lines += process.stdout
-            firsts = [int(line.split()[4].split("-")[0]) for line in lines if line]
+            _, lines = run_and_kill(rng.uniform(0, 0.005))
+            firsts = [int(line.split()[4].split("-")[0]) for line in lines]
             self.assertLessEqual({f"MS-12 {first + n}" for first in firsts for n in [0, 1]}, set(labelled()))
 
         self.assertEqual(len(run_to_the_end(QUEUE.read_text())), count)
@@ -218,10 +215,7 @@ class OutOfRoom(Case):
         ISSUED.write_text(comment)
         QUEUE.write_text("MS-12 2\nMS-12 1\n")
         limit = (len(comment) + len("ISSUED MS-12 41-4"),) * 2
-        run = subprocess.run(
-            COMMAND, capture_output=True, text=True, timeout=60,
-            preexec_fn=lambda: resource.setrlimit(resource.RLIMIT_FSIZE, limit),
-        )
+        run = run_program(preexec_fn=lambda: resource.setrlimit(resource.RLIMIT_FSIZE, limit))
         self.assertEqual(run.returncode, 3)
         self.assertIn("MS-12 boxes 41-42, which has no labels", run.stderr)
         self.assertEqual((recorded(), ISSUED.read_text(), labelled()), (["MS-12 41-42"], comment, []))

@@ -1,19 +1,18 @@
 #!/usr/bin/env python3
-"""Runs drawn queues with accession numbers and remarks, edits the records between runs, and compares with a plain model.
+"""Runs drawn queues with accession numbers and remarks, and compares the built program with a plain model.
 
-To draw more, give a number of seeds as the argument.
+The records are edited by hand between runs. That leads to repeats, reprints, mentions, boxes on two
+lines, lost numbers and records that disagree. To draw more, give a number of seeds as the argument.
 """
 
-import os
 import random
 import re
 import shutil
-import subprocess
 import sys
 from collections import Counter, namedtuple
-from pathlib import Path
 
-REGISTER, ISSUED, QUEUE, LABELS = map(Path, ["archive/register.txt", "archive/issued.txt", "queue", "labels"])
+from common import ARCHIVE, ISSUED, LABELS, QUEUE, REGISTER, run_program
+
 COUNTS = {None: 2, "27.1": 2, "27.10": 1, "A/1": 3}
 CODES = ["MS-1", "MS-12"]
 REMARKS = [None] * 6 + ["gift", " Société \t-- # 3 ", "[sic] gift", "see [27.1]", "[27.1]", "[A/1] part 2", "[27.10], van 2"]
@@ -140,8 +139,7 @@ def check_run(rng, labelled):
     QUEUE.write_text("".join(lines))
     LABELS.unlink(missing_ok=True)
     model = Model(labelled)
-    command = [os.environ["PROGRAM"], QUEUE, "--register", REGISTER.parent, "--labels", LABELS] + ["--reprint"] * is_reprint
-    run = subprocess.run(command, capture_output=True, text=True, timeout=60)
+    run = run_program("--reprint") if is_reprint else run_program()
     check_no_harm(len(model.register))
 
     done, reasons = [], dict(line.split(": ", 1) for line in run.stderr.splitlines() if line.startswith("line "))
@@ -181,8 +179,8 @@ def annotate(rng, file):
 
 def check(seed):
     rng, labelled, owners = random.Random(seed), {}, {}
-    shutil.rmtree(REGISTER.parent, ignore_errors=True)
-    REGISTER.parent.mkdir()
+    shutil.rmtree(ARCHIVE, ignore_errors=True)
+    ARCHIVE.mkdir()
     REGISTER.write_text("".join(f"COLLECTION {code} Papers\n" for code in CODES))
     ISSUED.touch()
     for day in range(5):
