@@ -5,12 +5,11 @@
 // number kept here, which a crash could leave out of date.
 import io
 import tasks
-import time { Date }
 import ./ledger { Ledger }
 import ./numbering { BoxNumber, Span, highest, shares_a_number }
 import ./progress { Progress }
 import ./queue { Accession }
-import ./register { Collection, Register, RegisterError, Registers, full_remark }
+import ./register { Collection, Register, RegisterError, Registers, Write, full_remark }
 import ./repeats { Disagreement }
 
 // Only this module can make one, so nothing else can get labels.
@@ -198,19 +197,12 @@ fn find(register: Register, accession: Accession, kept: Ledger, noted: Progress)
 }
 
 // Returns false if the register crashed.
-fn try_to_record(
-  register: Register,
-  code: Str,
-  boxes: Span,
-  date: Date,
-  number: Str?,
-  remark: Str?,
-) -> Bool {
+fn try_to_record(register: Register, write: Write) -> Bool {
   claim Registers.record.calls.size <= 1
 
-  tasks.isolated(() => register.record(code, boxes, date, number, remark)) catch failure {
+  tasks.isolated(() => register.record(write)) catch failure {
     if failure is RegisterError(e) { fail Problem.register_error(e.message) }
-    note_crash(code)
+    note_crash(write.code)
     return false
   }
 
@@ -219,35 +211,41 @@ fn try_to_record(
 
 // A crash may come before or after the entry is written, and only the register can say which. It
 // may also come part of the way through the remark.
-fn was_recorded(register: Register, code: Str, boxes: Span, number: Str?, remark: Str?) -> Bool {
+fn was_recorded(register: Register, write: Write) -> Bool {
   claim if succeeds {
-    last look_up(_, code) returned found
-      and highest(found.numbers.issued) == if result { boxes.last } else { boxes.first - 1 }
-      and (not result or number is none or any entry in found.entries { entry.boxes == boxes })
+    last look_up(_, write.code) returned found
+      and highest(found.numbers.issued)
+        == if result { write.boxes.last } else { write.boxes.first - 1 }
+      and (not result
+        or write.number is none
+        or any entry in found.entries { entry.boxes == write.boxes })
   }
 
   // Boxes that were also issued by hand meanwhile aren't taken for this accession's.
-  claim if succeeds and result and number is not none {
-    last look_up(_, code, number) returned found and found.overlap is none
+  claim if succeeds and result and write.number is not none {
+    last look_up(_, write.code, write.number) returned found and found.overlap is none
   }
 
-  claim if succeeds and result and remark is not none {
-    last look_up(_, code, number, boxes) returned found
-      and found.remarks.has(full_remark(number, remark))
+  claim if succeeds and result and write.remark is not none {
+    last look_up(_, write.code, write.number, write.boxes) returned found
+      and found.remarks.has(full_remark(write.number, write.remark))
   }
 
   // It's left in doubt only if the register gives no answer, or one that fits neither outcome.
   claim if fails {
-    look_up(_, code) failed _ or any look_up(_, asked) returned found {
-      asked == code
-        and (highest(found.numbers.issued) != boxes.last
-          or (number is not none and not found.entries.any(entry => entry.boxes == boxes))
-          or (number is not none and found.overlap is not none)
-          or (remark is not none and not found.remarks.has(full_remark(number, remark))))
-        and highest(found.numbers.issued) != boxes.first - 1
+    look_up(_, write.code) failed _ or any look_up(_, asked) returned found {
+      asked == write.code
+        and (highest(found.numbers.issued) != write.boxes.last
+          or (write.number is not none
+            and not found.entries.any(entry => entry.boxes == write.boxes))
+          or (write.number is not none and found.overlap is not none)
+          or (write.remark is not none
+            and not found.remarks.has(full_remark(write.number, write.remark))))
+        and highest(found.numbers.issued) != write.boxes.first - 1
     }
   }
 
+  Write { code, boxes, number, remark, .. } = write
   collection = look_up(register, code, number, boxes) catch _ { fail Problem.unconfirmed(boxes) }
   latest = highest(collection.numbers.issued)
   if latest == boxes.first - 1 { return false }
@@ -258,34 +256,28 @@ fn was_recorded(register: Register, code: Str, boxes: Span, number: Str?, remark
   true
 }
 
-fn record(register: Register, code: Str, boxes: Span, date: Date, number: Str?, remark: Str?) {
-  claim before Registers.record(_, _, _, sent_date, sent_number, sent_remark) {
-    sent_date == date and sent_number == number and sent_remark == remark
-  }
+fn record(register: Register, write: Write) {
+  claim before Registers.record(_, sent) { sent == write }
 
   // It tries again only if the register has said that the last try left nothing behind.
   claim before Registers.record {
-    Registers.record never called or last was_recorded(_, code, boxes) returned false
+    Registers.record never called or last was_recorded(_, write) returned false
   }
 
   // Each write that crashes is then asked about. An answer from before the write won't do.
   claim never uses Registers.record except [try_to_record]
-  claim after try_to_record returned false { was_recorded(_, code, boxes) called }
+  claim after try_to_record returned false { was_recorded(_, write) called }
   claim before try_to_record {
-    after try_to_record returned _ { was_recorded(_, code, boxes) returned false }
+    after try_to_record returned _ { was_recorded(_, write) returned false }
   }
 
   // It returns only if the register has said that it has the boxes, with their remark.
   claim if succeeds {
-    Registers.record(_, code, boxes, date, number, remark) returned _
-      or last was_recorded(_, code, boxes, number, remark) returned true
+    Registers.record(_, write) returned _ or last was_recorded(_, write) returned true
   }
 
   for _ in 0..max_tries {
-    if try_to_record(register, code, boxes, date, number, remark)
-        or was_recorded(register, code, boxes, number, remark) {
-      return
-    }
+    if try_to_record(register, write) or was_recorded(register, write) { return }
   }
 
   fail Problem.keeps_crashing
@@ -298,29 +290,31 @@ fn accrue(
   edit noted: Progress,
 ) -> Accrual {
   // The register is only asked to record this many boxes, just after the highest that it reported.
-  claim before Registers.record(_, code, boxes) {
-    code == accession.collection
-      and boxes.last - boxes.first + 1 == accession.count
+  claim before Registers.record(_, write) {
+    write.code == accession.collection
+      and write.boxes.last - write.boxes.first + 1 == accession.count
       and any look_up(_, asked) returned found {
-        asked == code and boxes.first == highest(found.numbers.issued) + 1
+        asked == write.code and write.boxes.first == highest(found.numbers.issued) + 1
       }
   }
 
   // It's never asked to record a number that it reported as issued or withdrawn.
-  claim before Registers.record(_, _, boxes) {
+  claim before Registers.record(_, write) {
     any look_up returned found {
-      (every span in found.numbers.issued { span.last < boxes.first })
-        and (every span in found.numbers.withdrawn { span.last < boxes.first })
+      (every span in found.numbers.issued { span.last < write.boxes.first })
+        and (every span in found.numbers.withdrawn { span.last < write.boxes.first })
     }
   }
 
   // Nor a number that it has lost.
-  claim before Registers.record(_, code, boxes) { boxes.first > (last_boxes.get(code) else 0) }
+  claim before Registers.record(_, write) {
+    write.boxes.first > (last_boxes.get(write.code) else 0)
+  }
 
   // Nor an accession whose number it reported in a remark. That one isn't even noted as started.
-  claim before Registers.record(_, code, _, _, sent) {
-    sent is none or any look_up(_, asked, sought) returned found {
-      asked == code and sought == sent and found.mention is none
+  claim before Registers.record(_, write) {
+    write.number is none or any look_up(_, asked, sought) returned found {
+      asked == write.code and sought == write.number and found.mention is none
     }
   }
 
@@ -329,9 +323,11 @@ fn accrue(
   }
 
   // It's sent with its accession number, if it has one, and once it's noted as started.
-  claim before Registers.record(_, code, boxes, _, sent) {
-    sent == accession.number
-      and if sent is some(number) { Progress.start(_, code, number, boxes) returned _ }
+  claim before Registers.record(_, write) {
+    write.number == accession.number
+      and if write.number is some(number) {
+        Progress.start(_, write.code, number, write.boxes) returned _
+      }
   }
 
   claim if fails :progress_error(_) { Progress.start failed _ and Registers.record never called }
@@ -368,7 +364,9 @@ fn accrue(
   claim if fails :register_error(_) { Registers.look_up failed _ or Registers.record failed _ }
   claim if fails :keeps_crashing { note_crash.calls.size >= 2 }
   claim if fails :unconfirmed(boxes) {
-    note_crash called and was_recorded(_, accession.collection, boxes) failed _
+    note_crash called and any was_recorded(_, write) failed _ {
+      write.code == accession.collection and write.boxes == boxes
+    }
   }
 
   // "Not recorded" invites queueing it again, so it's never said while a write is in doubt.
@@ -383,13 +381,15 @@ fn accrue(
 
   // The boxes that get labels are the ones that were recorded.
   claim if succeeds {
-    result.collection == accession.collection and any record(_, code, boxes, date) returned _ {
-      code == result.collection and boxes == result.boxes and "{date}" == result.date
+    result.collection == accession.collection and any record(_, write) returned _ {
+      write.code == result.collection
+        and write.boxes == result.boxes
+        and "{write.date}" == result.date
     }
   }
 
   // The register gets the queue's remark, and the accrual carries the same one on to issued.txt.
-  claim before record(_, _, _, _, _, sent) { sent == accession.remark }
+  claim before record(_, write) { write.remark == accession.remark }
   claim if succeeds { result.remark == accession.remark }
 
   claim if succeeds {
@@ -403,16 +403,10 @@ fn accrue(
     noted.start(accession.collection, number, boxes) catch e { fail Problem.progress_error("{e}") }
   }
 
+  Accession { collection: code, number, remark, .. } = accession
   date = collection.as_of
-  record(register, accession.collection, boxes, date, accession.number, accession.remark)
-  Accrual {
-    collection: accession.collection,
-    title: collection.title,
-    boxes,
-    date: "{date}",
-    number: accession.number,
-    remark: accession.remark,
-  }
+  record(register, Write { code, boxes, date, number, remark })
+  Accrual { collection: code, title: collection.title, boxes, date: "{date}", number, remark }
 }
 
 // Returns the accrual that the accession already has, or else records a new one.

@@ -2,7 +2,7 @@ import sim
 import system { FakeDisk }
 import ./faults { CrashingRegisters, Fault, FaultScript, Faults }
 import ./numbering { span }
-import ./register { Registers, sample_date, sample_register }
+import ./register { Registers, sample_date, sample_register, sample_write }
 
 with Faults = FaultScript {}, Registers = CrashingRegisters {}
 with Fs, Disk, FileInfo, FileControl = FakeDisk.new()
@@ -61,7 +61,7 @@ test "an accrual keeps the date that it was recorded with, though midnight passe
   Faults.upcoming = [:works, each(Fault.crashes_before, :crashes_after)]
   expect accrue_afresh(register, "MS-12", 1).date == "{sample_date}"
   expect Registers.record called
-  expect Registers.record.calls.all(call => call.args.date == sample_date)
+  expect Registers.record.calls.all(call => call.args.write.date == sample_date)
 }
 
 test "an entry is given up if the register keeps crashing, and its numbers stay free" {
@@ -91,22 +91,21 @@ test "numbers that were recorded but not confirmed aren't issued again" {
 
 test "somebody else's numbers aren't taken for this accrual's" {
   register = sample_register()
-  register.record("MS-12", span(41, 50), sample_date, none, none)
-  expect was_recorded(register, "MS-12", span(41, each(45, 60)), none, none) fails :unconfirmed(_)
-  expect was_recorded(register, "MS-12", span(41, 50), "27.1", none) fails :unconfirmed(_)
+  register.record(sample_write("MS-12", span(41, 50)))
+  expect was_recorded(register, sample_write("MS-12", span(41, each(45, 60)))) fails :unconfirmed(_)
+  expect was_recorded(register, sample_write("MS-12", span(41, 50), "27.1")) fails :unconfirmed(_)
 }
 
 test "after a crash, an accrual counts as recorded only with the whole of its remark" {
   register = sample_register()
   number: Text? = each(none, "27.1")
   written: Text? = each(none, "gift of", "gift of Ada", "gift of Ada Brandt")
-  register.record("MS-12", span(41, 50), sample_date, number, written)
+  register.record(sample_write("MS-12", span(41, 50), number, written))
+  write = sample_write("MS-12", span(41, 50), number, "gift of Ada")
   if written == "gift of Ada" {
-    expect was_recorded(register, "MS-12", span(41, 50), number, "gift of Ada")
+    expect was_recorded(register, write)
   } else {
-    expect was_recorded(register, "MS-12", span(41, 50), number, "gift of Ada") fails :unconfirmed(
-      _
-    )
+    expect was_recorded(register, write) fails :unconfirmed(_)
   }
 }
 

@@ -1,8 +1,7 @@
 // A real crash of Python would end a test, so these helpers wrap the real register in one that
 // panics on cue, which is all that a caller sees of a crash. The scripts in test/ have real ones.
-import time { Date }
 import ./numbering { Span }
-import ./register { Collection, Register, RegisterError, Registers }
+import ./register { Collection, Register, RegisterError, Registers, Write }
 
 pub type Fault = works | crashes_before | crashes_after
 
@@ -37,15 +36,7 @@ pub CrashingRegisters is Registers {
     with_next_fault(() => register.look_up(code, number, started))
   }
 
-  fn record(
-    self,
-    register: Register,
-    code: Str,
-    boxes: Span,
-    date: Date,
-    number: Str?,
-    remark: Str?,
-  ) fails RegisterError {
-    with_next_fault(() => register.record(code, boxes, date, number, remark))
+  fn record(self, register: Register, write: Write) fails RegisterError {
+    with_next_fault(() => register.record(write))
   }
 }

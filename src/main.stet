@@ -232,8 +232,8 @@ fn work_through(
   claim before try_entry { not has_write_failed() }
 
   // No accrual that's over the limit is recorded or labelled, and a reprint records none.
-  claim before Registers.record(_, _, boxes) {
-    boxes.last - boxes.first < max_boxes and not is_reprint
+  claim before Registers.record(_, write) {
+    write.boxes.last - write.boxes.first < max_boxes and not is_reprint
   }
 
   claim before labels.write(_, accrual) { accrual.boxes.last - accrual.boxes.first < max_boxes }
@@ -456,7 +456,10 @@ fn run(options: Options) -> u8 {
   }
 
   // No accrual that's over the limit is recorded or labelled.
-  claim before Registers.record(_, _, boxes) { boxes.last - boxes.first < options.max_boxes }
+  claim before Registers.record(_, write) {
+    write.boxes.last - write.boxes.first < options.max_boxes
+  }
+
   claim before labels.write(_, accrual) {
     accrual.boxes.last - accrual.boxes.first < options.max_boxes
   }

@@ -7,7 +7,9 @@ import server/scenarios {
 import sim
 import ./faults { CrashingRegisters, Fault, FaultScript, Faults }
 import ./numbering { BoxNumber, Numbers, Span, span }
-import ./register { Collection, RegisterError, Registers, sample_date, sample_register }
+import ./register {
+  Collection, RegisterError, Registers, sample_date, sample_register, sample_write,
+}
 
 with Faults = FaultScript {}, Registers = CrashingRegisters {}
 
@@ -356,8 +358,9 @@ test "an accession number goes into the register, issued.txt and the labels" wit
       stdout: "line 1: NEW-1 boxes 1-2\nline 2: SOC-3 box 8\nline 3: NEW-1 box 3\n",
     }
 
-    expect Registers.record.calls.map(call => call.args.number) == ["2027.014", "2027.014", none]
-    date = Registers.record.calls[0].args.date
+    expect Registers.record.calls.map(call => call.args.write.number)
+      == ["2027.014", "2027.014", none]
+    date = Registers.record.calls[0].args.write.date
     expect read_file(issued_path)?.starts_with("ISSUED NEW-1 1-2 {date} accrual [2027.014]\n")
       == true
     expect read_file("labels") == """
@@ -579,7 +582,7 @@ test "a remark goes into the register and issued.txt, but not the labels or the 
   with_tool(() => {
     expect run_queue("NEW-1 1 2027.014 -- gift of the Brandts\nNEW-1 1 -- bay 4\nNEW-1 1\n")
       == CommandResult { stdout: "line 1: NEW-1 box 1\nline 2: NEW-1 box 2\nline 3: NEW-1 box 3\n" }
-    expect Registers.record.calls.map(call => call.args.remark)
+    expect Registers.record.calls.map(call => call.args.write.remark)
       == ["gift of the Brandts", "bay 4", none]
     expect issued_remarks()
       == ["accrual [2027.014] gift of the Brandts", "accrual bay 4", "accrual"]
@@ -624,7 +627,7 @@ test "a remark gets into both files, if the register crashes before or after wri
   with_tool(() => {
     Faults.upcoming = [:works, each(Fault.crashes_before, :crashes_after)]
     expect run_queue("MS-12 2 -- bay 4").stdout == "line 1: MS-12 boxes 41-42\n"
-    expect Registers.record.calls.all(call => call.args.remark == "bay 4")
+    expect Registers.record.calls.all(call => call.args.write.remark == "bay 4")
     expect issued_remarks() == ["accrual bay 4"]
   })
 }
@@ -646,7 +649,7 @@ test "a slip in the dashes before a remark isn't taken for an accession number" 
 test "files that hold such a number still open, but it can't be repeated or reprinted"
     with scenarios {
   with_tool(() => {
-    sample_register().record("MS-12", span(41, 42), sample_date, "--2nd", none)
+    sample_register().record(sample_write("MS-12", span(41, 42), "--2nd"))
     write_file(issued_path, "ISSUED MS-12 41-42 2026-12-31 accrual [--2nd]\n")
     write_file(progress_path, "STARTED MS-12 41-42 [--2nd]\nLABELLED MS-12 41-42 [--2nd]\n")
     result = run_queue("MS-12 2 --2nd", each("", "--reprint"))
@@ -678,7 +681,7 @@ fn cut_short(line: Str) -> Text {
 
 test "a label that an interrupted run left unfinished is warned of" with scenarios {
   with_tool(() => {
-    sample_register().record("MS-12", span(41, 1040), sample_date, "2027.014", none)
+    sample_register().record(sample_write("MS-12", span(41, 1040), "2027.014"))
     write_file(issued_path, "ISSUED MS-12 41-1040 2027-01-05 accrual [2027.014]\n")
     write_file("labels", "MS-12\tBox 999\tPapers of Mayor Ada Brandt\t2027.014\nMS-12\tBox 10")
     expect run_queue("MS-12 1000 2027.014") == CommandResult {

@@ -6,7 +6,7 @@ import datetime
 import os
 
 import accession_register
-from stet import Collection, Entry, Numbers, RegisterError, Span
+from stet import Collection, Entry, Numbers, RegisterError, Span, Write
 
 
 @contextlib.contextmanager
@@ -57,6 +57,6 @@ class Register:
         overlap = optional_span(self._register.overlap(code, number))
         return Collection(found.title, numbers, datetime.date.today(), entries, is_cut_short, remarks, mention, overlap)
 
-    def record(self, code: str, boxes: Span, date: datetime.date, number: str | None, remark: str | None) -> None:
+    def record(self, write: Write) -> None:
         with reporting_errors():
-            self._register.record(code, boxes.first, boxes.last, date, number, remark)
+            self._register.record(write.code, write.boxes.first, write.boxes.last, write.date, write.number, write.remark)

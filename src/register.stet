@@ -24,6 +24,15 @@ pub data Collection {
   overlap: Span? = none,
 }
 
+// One write to the register, which is the ISSUED line for a new accrual.
+pub data Write {
+  code: Text,
+  boxes: Span,
+  date: Date,
+  number: Text? = none,  // its accession number
+  remark: Text? = none,  // from the queue, for the end of the line
+}
+
 // The register didn't do what it was asked, and its file is as it was.
 pub data RegisterError { message: Text }
 
@@ -47,7 +56,6 @@ pub port Registers {
     guarded claim if succeeds and result is some(found) { found.numbers.is_consistent() }
 
   // Fails unless the boxes come just after the collection's highest number, and none of its ISSUED
-  // remarks mentions the accession number. Any remark goes at the end of the line.
-  Register.record(self, code: Str, boxes: Span, date: Date, number: Str?, remark: Str?) keeps
-    fails RegisterError
+  // remarks mentions the accession number.
+  Register.record(self, write: Write) keeps fails RegisterError
 }

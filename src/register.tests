@@ -9,6 +9,10 @@ pub fn sample_register() -> Register {
   Register.open(grants.writable("testdata/archive"), file_name)
 }
 
+pub fn sample_write(code: Str, boxes: Span, number: Str? = none, remark: Str? = none) -> Write {
+  Write { code, boxes, date: sample_date, number, remark }
+}
+
 test "the register reports issued and withdrawn numbers" {
   register = sample_register()
   found = register.look_up("MS-12", none, none) else panic("the sample has this collection")
@@ -19,14 +23,14 @@ test "the register reports issued and withdrawn numbers" {
 
 test "numbers are recorded only once" {
   register = sample_register()
-  register.record("SOC-3", span(8, 9), sample_date, none, none)
+  register.record(sample_write("SOC-3", span(8, 9)))
   expect register.look_up("SOC-3", none, none)?.numbers.issued == [span(1, 4), span(7, 9)]
-  expect register.record("SOC-3", span(8, 9), sample_date, none, none) fails RegisterError { .. }
+  expect register.record(sample_write("SOC-3", span(8, 9))) fails RegisterError { .. }
 }
 
 test "the register reports an accession's entries, in its own collection" {
   register = sample_register()
-  register.record("SOC-3", span(8, 9), sample_date, "27.1", none)
+  register.record(sample_write("SOC-3", span(8, 9), "27.1"))
   expect register.look_up("SOC-3", "27.1", none)?.entries
     == [Entry { boxes: span(8, 9), date: "2026-12-31" }]
   expect register.look_up("MS-12", "27.1", none)?.entries == []
@@ -35,7 +39,7 @@ test "the register reports an accession's entries, in its own collection" {
 test "a line's remark is reported whole, when its boxes are asked about" {
   register = sample_register()
   remark = each("don de la Société", "a\u{0}b\u{b}c\u{c}d\u{85}e\u{2028}f\u{a0}")
-  register.record("SOC-3", span(8, 9), sample_date, "27.1", remark)
+  register.record(sample_write("SOC-3", span(8, 9), "27.1", remark))
   expect register.look_up("SOC-3", none, span(8, 9))?.remarks == ["accrual [27.1] {remark}"]
   expect register.look_up("SOC-3", none, span(8, 8))?.remarks == []
 }

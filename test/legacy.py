@@ -462,13 +462,14 @@ class Glue(unittest.TestCase):
         with mock.patch.dict(sys.modules, stet=mock.Mock(RegisterError=self.StetError)):
             glue = runpy.run_path(str(PROJECT / "src/register.py"))
         register()
-        book, boxes = glue["Register"].open(".", FILE.name), mock.Mock(first=1, last=5)
+        book = glue["Register"].open(".", FILE.name)
+        write = mock.Mock(code="A", boxes=mock.Mock(first=1, last=5), date=datetime.date.today(), number=None, remark=None)
         with failing_sync():
-            self.assertRaises(self.StetError, book.record, "A", boxes, datetime.date.today(), None, None)
+            self.assertRaises(self.StetError, book.record, write)
 
         book.look_up("A", None, None)
         with failing_sync(), mock.patch("os.ftruncate", side_effect=OSError(errno.EROFS, "Read-only file system")):
-            self.assertRaises(OSError, book.record, "A", boxes, datetime.date.today(), None, None)
+            self.assertRaises(OSError, book.record, write)
         self.assertIn("ISSUED A 1-5 ", FILE.read_text())
 
 
