@@ -6,10 +6,11 @@
 import io
 import tasks
 import ./ledger { Ledger }
+import ./line_format { full_remark }
 import ./numbering { BoxNumber, Span, highest, shares_a_number }
 import ./progress { Progress }
 import ./queue { Accession }
-import ./register { Collection, Register, RegisterError, Registers, Write, full_remark }
+import ./register { Collection, Register, RegisterError, Registers, Write }
 import ./repeats { Disagreement }
 
 // Only this module can make one, so nothing else can get labels.

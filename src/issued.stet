@@ -3,8 +3,8 @@
 import io
 import ./accruals { Accrual }
 import ./ledger { Entry, Ledger }
+import ./line_format
 import ./numbering { parse_span }
-import ./register
 
 // Its name inside the register's folder.
 pub const file_name = "issued.txt"
@@ -13,46 +13,23 @@ pub data Unreadable { line_numbers: List<Int> }
 
 type Line = skipped | entry(code: Text, Entry) | unreadable
 
-// Lines, words, boxes and dates are read as legacy/accession_register.py reads them.
-const line_ends = ascii_set("\r\n")
-pub const spaces = ascii_set(" \t\u{b}\u{c}")
-
-pub fn decode(word: [u8]) -> Text { word.utf8() else Text.from_latin1(word) }
-
-fn is_date(word: [u8]) -> Bool {
-  shape = word.map(byte => if byte.is_digit() { u8('0') } else { byte })
-  shape == "0000-00-00".bytes or shape == "c.0000".bytes or shape == "n.d.".bytes
-}
-
-// Returns 2027.014 for a word that begins `[2027.014]`, whatever follows the bracket.
-pub fn bracketed_start(word: [u8]) -> Text? {
-  (inside, some(_)) = (try word.strip_prefix("[")).cut(']') else return none
-  inside.utf8()
-}
-
-fn parse_accession_number(words: [[u8]]) -> Text? {
-  [_, _, _, _, first, second, ..] = words else return none
-  if first != "accrual".bytes { return none }
-  bracketed_start(second)
-}
-
 fn parse_entry(words: [[u8]]) -> Line? {
   [kind, code, boxes, date, ..] = words else return none
-  if kind != "ISSUED".bytes or not is_date(date) { return none }
+  if kind != "ISSUED".bytes or not line_format.is_date(date) { return none }
 
-  entry = Entry { boxes: try parse_span(boxes), number: parse_accession_number(words) }
-  :entry(decode(code), entry)
+  entry = Entry { boxes: try parse_span(boxes), number: line_format.parse_accession_number(words) }
+  :entry(line_format.decode(code), entry)
 }
 
 fn parse_line(text: [u8]) -> Line {
-  words = text.split_in(spaces).filter(word => not word.is_empty())
+  words = text.split_in(line_format.spaces).filter(word => not word.is_empty())
   if words.is_empty() or words[0].starts_with("#") { return :skipped }
   parse_entry(words) else :unreadable
 }
 
 fn parse(contents: [u8]) -> List<Line> {
   text = (contents.strip_prefix("\u{feff}") else contents).replace("\r\n", "\n")
-  text.split_in(line_ends).map(parse_line)
+  text.split_in(line_format.line_ends).map(parse_line)
 }
 
 fn ledger_of(lines: [Line]) -> Ledger {
@@ -99,7 +76,7 @@ pub fn read(path: Path) -> Ledger {
 }
 
 fn line_for(accrual: Accrual) -> Text {
-  remark = register.full_remark(accrual.number, accrual.remark)
+  remark = line_format.full_remark(accrual.number, accrual.remark)
   "ISSUED {accrual.collection} {accrual.boxes.first}-{accrual.boxes.last} {accrual.date} {remark}\n"
 }
 

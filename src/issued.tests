@@ -1,5 +1,6 @@
 import system { FakeDisk }
 import ./accruals { LastBoxes, sample_accrual }
+import ./line_format
 import ./numbering { Span, span }
 import ./queue
 
@@ -66,7 +67,10 @@ test "a line belongs to the accession that its remark begins with" {
 }
 
 test "whatever follows the bracket" (tail: List<u8>) {
-  line = concat(["ISSUED A 3-4 n.d. accrual [27.1]", tail.filter(byte => not line_ends.has(byte))])
+  line = concat([
+    "ISSUED A 3-4 n.d. accrual [27.1]",
+    tail.filter(byte => not line_format.line_ends.has(byte)),
+  ])
   expect ledger_of(parse(line)).entries_of("A") == [Entry { boxes: span(3, 4), number: "27.1" }]
 }
 

@@ -1,6 +1,6 @@
 // Reads the day's queue, which has a line such as `MS-12 40 2027.014 -- gift` for each accession.
-import ./issued
 import ./ledger { Ledger }
+import ./line_format
 import ./numbering { BoxCount }
 
 // Without an accession number, it's a new delivery every time that it's queued.
@@ -46,7 +46,7 @@ spec fn lines_of(contents: [u8]) -> [[u8]] {
 }
 
 // It's decoded as the register's are, so that a code in Latin-1 is refused and not skipped.
-fn first_word(text: [u8]) -> Text { issued.decode(text.words().first() else "") }
+fn first_word(text: [u8]) -> Text { line_format.decode(text.words().first() else "") }
 
 spec fn is_skipped(line: [u8], declared: Set<Text>, kept: Ledger) -> Bool {
   text = line.trim()
@@ -126,9 +126,9 @@ fn remark_after(line: Str, dashes: Int) -> Text {
 
 // Says whether `accrual` and then this remark would be read as some accession's line.
 fn passes_for_a_number(remark: Str) -> Bool {
-  first = remark.split_in(issued.spaces).first_where(word => not word.is_empty())
+  first = remark.split_in(line_format.spaces).first_where(word => not word.is_empty())
   first is some(word)
-    and issued.bracketed_start(word) is some(inside)
+    and line_format.bracketed_start(word) is some(inside)
     and is_accession_number(inside)
 }
 

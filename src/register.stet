@@ -36,12 +36,6 @@ pub data Write {
 // The register didn't do what it was asked, and its file is as it was.
 pub data RegisterError { message: Text }
 
-// All that follows the date on an accrual's line, as `record` writes it.
-pub fn full_remark(number: Str?, remark: Str?) -> Text {
-  start = if number is some(accession) { "accrual [{accession}]" } else { "accrual" }
-  if remark is some(text) { "{start} {text}" } else { start }
-}
-
 pub foreign type Register
 
 pub port Registers {
