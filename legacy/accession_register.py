@@ -177,15 +177,8 @@ class Register:
 
     def remarks_on(self, code, first, last):
         """Returns all that follows the date, on each entry that begins as record()'s does for these boxes."""
-        return [_decode(remark) for remark in self._remarks(code, first, last)]
-
-    def may_be_cut_short(self, code, first, last, accession):
-        """Says whether an entry is what a kill could leave of the one that record() writes for these boxes."""
-        start = f"accrual [{accession}".encode()
-        return any(start.startswith(b" ".join(remark.split())) for remark in self._remarks(code, first, last))
-
-    def _remarks(self, code, first, last):
-        return [_remark(line) for line in self._entries[code] if line.words[:3] == ["ISSUED", code, f"{first}-{last}"]]
+        start = ["ISSUED", code, f"{first}-{last}"]
+        return [_decode(_remark(line)) for line in self._entries[code] if line.words[:3] == start]
 
     def record(self, code, first, last, today=None, accession=None, remark=None):
         """Issues the boxes from first to last. They're on the disk when this returns.

@@ -6,11 +6,11 @@
 import io
 import tasks
 import ./ledger { Ledger }
-import ./line_format { full_remark }
+import ./line_format { full_remark, may_be_cut_short }
 import ./numbering { BoxNumber, Span, highest, shares_a_number }
 import ./progress { Progress }
 import ./queue { Accession }
-import ./register { Collection, Register, RegisterError, Registers, Write }
+import ./register { Answer, Register, RegisterError, Registers, Write }
 import ./repeats { Disagreement }
 
 // Only this module can make one, so nothing else can get labels.
@@ -54,8 +54,8 @@ fn note_crash(code: Str) {
   io.print_error("accrue: the register failed on {code}. Carrying on.")
 }
 
-fn look_up(register: Register, code: Str, number: Str?, started: Span? = none) -> Collection {
-  claim if succeeds { result.numbers.is_consistent() }
+fn look_up(register: Register, code: Str, number: Str?, boxes: Span? = none) -> Answer {
+  claim if succeeds { result.collection.numbers.is_consistent() }
   claim if succeeds {
     any Registers.look_up(_, asked, sought) returned answer {
       asked == code and sought == number and answer == result
@@ -63,7 +63,7 @@ fn look_up(register: Register, code: Str, number: Str?, started: Span? = none) -
   }
 
   for _ in 0..max_tries {
-    found = tasks.isolated(() => register.look_up(code, number, started)) catch failure {
+    found = tasks.isolated(() => register.look_up(code, number, boxes)) catch failure {
       if failure is RegisterError(e) { fail Problem.register_error(e.message) }
       note_crash(code)
       continue
@@ -80,8 +80,8 @@ fn look_up_in_full(
   register: Register,
   accession: Accession,
   last_boxes: LastBoxes,
-  started: Span? = none,
-) -> Collection {
+  boxes: Span? = none,
+) -> Answer {
   // A collection is held up only for a true reason.
   claim if fails :unknown_collection { Registers.look_up(_, accession.collection) returned none }
   claim if fails :unknown_collection { (last_boxes.get(accession.collection) else 0) == 0 }
@@ -89,20 +89,21 @@ fn look_up_in_full(
     last_boxes.get(accession.collection) == number
       and any Registers.look_up(_, asked) returned answer {
         asked == accession.collection
-          and (if answer is some(found) { highest(found.numbers.issued) } else { 0 }) < number
+          and (if answer is some(found) { highest(found.collection.numbers.issued) } else { 0 })
+            < number
       }
   }
 
   last_box = last_boxes.get(accession.collection) else 0
-  collection = look_up(
-    register, accession.collection, accession.number, started,
+  found = look_up(
+    register, accession.collection, accession.number, boxes,
   ) catch :unknown_collection {
     if last_box > 0 { fail Problem.lost_box(last_box) }
     fail Problem.unknown_collection
   }
 
-  if highest(collection.numbers.issued) < last_box { fail Problem.lost_box(last_box) }
-  collection
+  if highest(found.collection.numbers.issued) < last_box { fail Problem.lost_box(last_box) }
+  found
 }
 
 // issued.txt has none of its boxes, unless it's a repeat and they're on the accession's own line.
@@ -126,7 +127,9 @@ fn find(register: Register, accession: Accession, kept: Ledger, noted: Progress)
   claim if succeeds and result is none and accession.number is not none {
     (every line in kept.entries_of(accession.collection) { line.number != accession.number })
       and any look_up(_, code, number) returned found {
-        code == accession.collection and number == accession.number and found.entries.is_empty()
+        code == accession.collection
+          and number == accession.number
+          and found.accession.entries().is_empty()
       }
   }
 
@@ -135,11 +138,11 @@ fn find(register: Register, accession: Accession, kept: Ledger, noted: Progress)
     accrual.is_repeat and any look_up(_, code, number) returned found {
       code == accrual.collection
         and number == accrual.number
-        and not found.entries.is_empty()
-        and (every entry in found.entries { entry.boxes == accrual.boxes })
-        and found.overlap is none
-        and accrual.withdrawn == found.numbers.withdrawn
-        and highest(found.numbers.issued) >= (kept.last_boxes.get(code) else 0)
+        and not found.accession.entries().is_empty()
+        and (every entry in found.accession.entries() { entry.boxes == accrual.boxes })
+        and found.accession.overlap() is none
+        and accrual.withdrawn == found.collection.numbers.withdrawn
+        and highest(found.collection.numbers.issued) >= (kept.last_boxes.get(code) else 0)
     }
   }
 
@@ -149,7 +152,7 @@ fn find(register: Register, accession: Accession, kept: Ledger, noted: Progress)
 
   claim if fails :disagreement(_) { repeats.agreed_entry failed _ }
   claim if fails :overlap(_, other) {
-    any look_up returned found { found.overlap == other }
+    any look_up returned found { found.accession.overlap() == other }
   }
 
   claim if fails :other_count(boxes) {
@@ -157,8 +160,12 @@ fn find(register: Register, accession: Accession, kept: Ledger, noted: Progress)
       and any repeats.agreed_entry returned some(entry) { entry.boxes == boxes }
   }
 
-  claim if fails :cut_short(_, _) {
-    any look_up returned found { found.is_cut_short }
+  claim if fails :cut_short(boxes, number) {
+    any look_up(_, _, _, asked) returned found {
+      asked == boxes
+        and found.accession.entries().is_empty()
+        and found.remarks.any(remark => may_be_cut_short(remark, number))
+    }
   }
 
   claim if fails :keeps_crashing { note_crash.calls.size >= 2 }
@@ -166,33 +173,36 @@ fn find(register: Register, accession: Accession, kept: Ledger, noted: Progress)
 
   number = try accession.number
   started = noted.started_boxes(accession.collection, number)
-  collection = look_up_in_full(register, accession, kept.last_boxes, started)
+  found = look_up_in_full(register, accession, kept.last_boxes, started)
   issued = kept.entries_of(accession.collection)
-  agreed = repeats.agreed_entry(number, collection.entries, issued) catch disagreement {
+  agreed = repeats.agreed_entry(number, found.accession.entries(), issued) catch disagreement {
     fail Problem.disagreement(disagreement)
   }
 
-  // A kill can leave the register with an accession's boxes but not its number. If issued.txt has
-  // those boxes, though, they went to a later accrual.
-  if collection.is_cut_short
-      and started is some(boxes)
-      and not issued.any(line => line.boxes == boxes) {
-    fail Problem.cut_short(boxes, number)
+  entry = agreed else {
+    // A kill can leave the register with an accession's boxes but not its number. If issued.txt has
+    // those boxes, though, they went to a later accrual.
+    if started is some(boxes)
+        and found.remarks.any(remark => may_be_cut_short(remark, number))
+        and not issued.any(line => line.boxes == boxes) {
+      fail Problem.cut_short(boxes, number)
+    }
+
+    return none
   }
 
-  entry = try agreed
-  if collection.overlap is some(other) { fail Problem.overlap(entry.boxes, other) }
+  if found.accession.overlap() is some(other) { fail Problem.overlap(entry.boxes, other) }
   if entry.boxes.last - entry.boxes.first != accession.count - 1 {
     fail Problem.other_count(entry.boxes)
   }
 
   Accrual {
     collection: accession.collection,
-    title: collection.title,
+    title: found.collection.title,
     boxes: entry.boxes,
     date: entry.date,
     number,
-    withdrawn: collection.numbers.withdrawn,
+    withdrawn: found.collection.numbers.withdrawn,
     is_repeat: true,
   }
 }
@@ -215,16 +225,16 @@ fn try_to_record(register: Register, write: Write) -> Bool {
 fn was_recorded(register: Register, write: Write) -> Bool {
   claim if succeeds {
     last look_up(_, write.code) returned found
-      and highest(found.numbers.issued)
+      and highest(found.collection.numbers.issued)
         == if result { write.boxes.last } else { write.boxes.first - 1 }
       and (not result
         or write.number is none
-        or any entry in found.entries { entry.boxes == write.boxes })
+        or any entry in found.accession.entries() { entry.boxes == write.boxes })
   }
 
   // Boxes that were also issued by hand meanwhile aren't taken for this accession's.
   claim if succeeds and result and write.number is not none {
-    last look_up(_, write.code, write.number) returned found and found.overlap is none
+    last look_up(_, write.code, write.number) returned found and found.accession.overlap() is none
   }
 
   claim if succeeds and result and write.remark is not none {
@@ -236,23 +246,24 @@ fn was_recorded(register: Register, write: Write) -> Bool {
   claim if fails {
     look_up(_, write.code) failed _ or any look_up(_, asked) returned found {
       asked == write.code
-        and (highest(found.numbers.issued) != write.boxes.last
+        and (highest(found.collection.numbers.issued) != write.boxes.last
           or (write.number is not none
-            and not found.entries.any(entry => entry.boxes == write.boxes))
-          or (write.number is not none and found.overlap is not none)
+            and not found.accession.entries().any(entry => entry.boxes == write.boxes))
+          or (write.number is not none and found.accession.overlap() is not none)
           or (write.remark is not none
             and not found.remarks.has(full_remark(write.number, write.remark))))
-        and highest(found.numbers.issued) != write.boxes.first - 1
+        and highest(found.collection.numbers.issued) != write.boxes.first - 1
     }
   }
 
   Write { code, boxes, number, remark, .. } = write
-  collection = look_up(register, code, number, boxes) catch _ { fail Problem.unconfirmed(boxes) }
-  latest = highest(collection.numbers.issued)
+  found = look_up(register, code, number, boxes) catch _ { fail Problem.unconfirmed(boxes) }
+  latest = highest(found.collection.numbers.issued)
   if latest == boxes.first - 1 { return false }
   is_its_own = number is none
-    or (collection.entries.any(entry => entry.boxes == boxes) and collection.overlap is none)
-  is_whole = remark is none or collection.remarks.has(full_remark(number, remark))
+    or (found.accession.entries().any(entry => entry.boxes == boxes)
+      and found.accession.overlap() is none)
+  is_whole = remark is none or found.remarks.has(full_remark(number, remark))
   if latest != boxes.last or not is_its_own or not is_whole { fail Problem.unconfirmed(boxes) }
   true
 }
@@ -295,15 +306,15 @@ fn accrue(
     write.code == accession.collection
       and write.boxes.last - write.boxes.first + 1 == accession.count
       and any look_up(_, asked) returned found {
-        asked == write.code and write.boxes.first == highest(found.numbers.issued) + 1
+        asked == write.code and write.boxes.first == highest(found.collection.numbers.issued) + 1
       }
   }
 
   // It's never asked to record a number that it reported as issued or withdrawn.
   claim before Registers.record(_, write) {
     any look_up returned found {
-      (every span in found.numbers.issued { span.last < write.boxes.first })
-        and (every span in found.numbers.withdrawn { span.last < write.boxes.first })
+      (every span in found.collection.numbers.issued { span.last < write.boxes.first })
+        and (every span in found.collection.numbers.withdrawn { span.last < write.boxes.first })
     }
   }
 
@@ -315,7 +326,7 @@ fn accrue(
   // Nor an accession whose number it reported in a remark. That one isn't even noted as started.
   claim before Registers.record(_, write) {
     write.number is none or any look_up(_, asked, sought) returned found {
-      asked == write.code and sought == write.number and found.mention is none
+      asked == write.code and sought == write.number and found.accession is not :mentioned(_)
     }
   }
 
@@ -344,7 +355,7 @@ fn accrue(
   claim if fails :out_of_numbers {
     any Registers.look_up(_, asked) returned some(found) {
       asked == accession.collection
-        and highest(found.numbers.issued) + accession.count > Int.max_value()
+        and highest(found.collection.numbers.issued) + accession.count > Int.max_value()
     }
   }
 
@@ -352,13 +363,16 @@ fn accrue(
     last_boxes.get(accession.collection) == number
       and any Registers.look_up(_, asked) returned answer {
         asked == accession.collection
-          and (if answer is some(found) { highest(found.numbers.issued) } else { 0 }) < number
+          and (if answer is some(found) { highest(found.collection.numbers.issued) } else { 0 })
+            < number
       }
   }
 
   claim if fails :mentioned(boxes, number) {
     accession.number == number and any look_up(_, asked, sought) returned found {
-      asked == accession.collection and sought == accession.number and found.mention == boxes
+      asked == accession.collection
+        and sought == accession.number
+        and found.accession == :mentioned(boxes)
     }
   }
 
@@ -397,17 +411,17 @@ fn accrue(
     result.boxes.first > (last_boxes.get(result.collection) else 0)
   }
 
-  collection = look_up_in_full(register, accession, last_boxes)
-  boxes = collection.numbers.next_boxes(accession.count) else fail Problem.out_of_numbers
+  found = look_up_in_full(register, accession, last_boxes)
+  boxes = found.collection.numbers.next_boxes(accession.count) else fail Problem.out_of_numbers
   if accession.number is some(number) {
-    if collection.mention is some(other) { fail Problem.mentioned(other, number) }
+    if found.accession is :mentioned(other) { fail Problem.mentioned(other, number) }
     noted.start(accession.collection, number, boxes) catch e { fail Problem.progress_error("{e}") }
   }
 
   Accession { collection: code, number, remark, .. } = accession
-  date = collection.as_of
+  date = found.as_of
   record(register, Write { code, boxes, date, number, remark })
-  Accrual { collection: code, title: collection.title, boxes, date: "{date}", number, remark }
+  Accrual { collection: code, title: found.collection.title, boxes, date: "{date}", number, remark }
 }
 
 // Returns the accrual that the accession already has, or else records a new one.

@@ -2,7 +2,7 @@ import sim
 import system { FakeDisk }
 import ./faults { CrashingRegisters, Fault, FaultScript, Faults }
 import ./numbering { span }
-import ./register { Registers, sample_date, sample_register, sample_write }
+import ./register { Registers, sample_answer, sample_date, sample_register, sample_write }
 
 with Faults = FaultScript {}, Registers = CrashingRegisters {}
 with Fs, Disk, FileInfo, FileControl = FakeDisk.new()
@@ -40,8 +40,8 @@ fn accrue_with(faults: [Fault], register: Register, code: Str, count: numbering.
 
 fn highest_issued(register: Register, code: Str) -> Int {
   Faults.upcoming = []
-  collection = register.look_up(code, none, none) else panic("the sample has this collection")
-  collection.numbers.issued.last()?.last else 0
+  found = register.look_up(code, none, none) else panic("the sample has this collection")
+  found.collection.numbers.issued.last()?.last else 0
 }
 
 test "one crash, wherever it comes, makes no difference" {
@@ -57,7 +57,7 @@ test "an accrual keeps the date that it was recorded with, though midnight passe
   sim.allow_panics(1)
   register = sample_register()
   numbers = numbering.Numbers { issued: [span(1, 40)], withdrawn: [] }
-  Registers.look_up.answer_next(Collection { title: "Mayor", numbers, as_of: sample_date })
+  Registers.look_up.answer_next(sample_answer(numbers))
   Faults.upcoming = [:works, each(Fault.crashes_before, :crashes_after)]
   expect accrue_afresh(register, "MS-12", 1).date == "{sample_date}"
   expect Registers.record called

@@ -1,7 +1,7 @@
 // A real crash of Python would end a test, so these helpers wrap the real register in one that
 // panics on cue, which is all that a caller sees of a crash. The scripts in test/ have real ones.
 import ./numbering { Span }
-import ./register { Collection, Register, RegisterError, Registers, Write }
+import ./register { Answer, Register, RegisterError, Registers, Write }
 
 pub type Fault = works | crashes_before | crashes_after
 
@@ -31,9 +31,9 @@ pub data CrashingRegisters {}
 pub CrashingRegisters is Registers {
   forward open, codes
 
-  fn look_up(self, register: Register, code: Str, number: Str?, started: Span?) -> Collection?
+  fn look_up(self, register: Register, code: Str, number: Str?, boxes: Span?) -> Answer?
       fails RegisterError {
-    with_next_fault(() => register.look_up(code, number, started))
+    with_next_fault(() => register.look_up(code, number, boxes))
   }
 
   fn record(self, register: Register, write: Write) fails RegisterError {

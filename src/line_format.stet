@@ -28,3 +28,10 @@ pub fn full_remark(number: Str?, remark: Str?) -> Text {
   start = if number is some(accession) { "accrual [{accession}]" } else { "accrual" }
   if remark is some(text) { "{start} {text}" } else { start }
 }
+
+// Says whether a line's remark is what a kill could leave of the one that's written for an
+// accession, by cutting it before the closing bracket.
+pub fn may_be_cut_short(remark: Str, number: Str) -> Bool {
+  words = remark.split_in(spaces).filter(word => not word.is_empty())
+  "accrual [{number}".starts_with(words.join(" "))
+}

@@ -8,7 +8,7 @@ import sim
 import ./faults { CrashingRegisters, Fault, FaultScript, Faults }
 import ./numbering { BoxNumber, Numbers, Span, span }
 import ./register {
-  Collection, RegisterError, Registers, sample_date, sample_register, sample_write,
+  RegisterError, Registers, Standing, sample_answer, sample_register, sample_write,
 }
 
 with Faults = FaultScript {}, Registers = CrashingRegisters {}
@@ -286,7 +286,7 @@ test "an entry isn't recorded if the register has lost a box from this run" with
   with_tool(() => {
     for last in [40, each(0, 40, 41)] {
       numbers = Numbers { issued: [span(0, last)], withdrawn: [] }
-      Registers.look_up.answer_next(Collection { title: "Mayor", numbers, as_of: sample_date })
+      Registers.look_up.answer_next(sample_answer(numbers))
     }
 
     expect run_queue("MS-12 2\nMS-12 1\nMS-12 1") == CommandResult {
@@ -376,13 +376,9 @@ test "an accession number goes into the register, issued.txt and the labels" wit
 // Has the register answer the next look-ups as if it had these lines for the accession.
 fn answer_with(times: Int, take entries: List<register.Entry>, take withdrawn: List<Span> = []) {
   numbers = Numbers { issued: [span(1, 50)], withdrawn }
+  accession: Standing = if entries.is_empty() { :absent } else { :recorded(entries, none) }
   for _ in 0..times {
-    Registers.look_up.answer_next(Collection {
-      title: "Mayor",
-      numbers,
-      as_of: sample_date,
-      entries,
-    })
+    Registers.look_up.answer_next(sample_answer(numbers, accession))
   }
 }
 

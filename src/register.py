@@ -6,7 +6,7 @@ import datetime
 import os
 
 import accession_register
-from stet import Collection, Entry, Numbers, RegisterError, Span, Write
+from stet import Answer, Collection, Entry, Numbers, RegisterError, Span, Standing, Write
 
 
 @contextlib.contextmanager
@@ -39,23 +39,25 @@ class Register:
     def codes(self) -> set[str]:
         return set(self._register.codes())
 
-    def look_up(self, code: str, number: str | None, started: Span | None) -> Collection | None:
+    def look_up(self, code: str, number: str | None, boxes: Span | None) -> Answer | None:
         with reporting_errors():
             found = self._register.collection(code)
         if found is None:
             return None
-        numbers = Numbers(spans(found.issued), spans(found.withdrawn))
-        entries = [Entry(Span(first, last), date) for first, last, date in self._register.entries_for(code, number)]
-        is_cut_short = (
-            started is not None
-            and number is not None
-            and not entries
-            and self._register.may_be_cut_short(code, started.first, started.last, number)
+        numbers = Numbers(issued=spans(found.issued), withdrawn=spans(found.withdrawn))
+        return Answer(
+            collection=Collection(title=found.title, numbers=numbers),
+            accession=Standing.absent if number is None else self._standing(code, number),
+            remarks=[] if boxes is None else self._register.remarks_on(code, boxes.first, boxes.last),
+            as_of=datetime.date.today(),
         )
-        remarks = [] if started is None else self._register.remarks_on(code, started.first, started.last)
-        mention = None if entries else optional_span(self._register.first_mention(code, number))
-        overlap = optional_span(self._register.overlap(code, number))
-        return Collection(found.title, numbers, datetime.date.today(), entries, is_cut_short, remarks, mention, overlap)
+
+    def _standing(self, code: str, number: str) -> Standing:
+        entries = [Entry(boxes=Span(first, last), date=date) for first, last, date in self._register.entries_for(code, number)]
+        if entries:
+            return Standing.recorded(entries=entries, overlap=optional_span(self._register.overlap(code, number)))
+        mention = self._register.first_mention(code, number)
+        return Standing.absent if mention is None else Standing.mentioned(Span(*mention))
 
     def record(self, write: Write) -> None:
         with reporting_errors():

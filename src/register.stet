@@ -10,18 +10,30 @@ pub const file_name = "register.txt"
 // One of an accession's ISSUED lines. Its date is as written, such as c.1962.
 pub data Entry { boxes: Span, date: Text }
 
-pub data Collection {
-  title: Text,
-  numbers: Numbers,
-  as_of: Date,                // the day of the answer, in the register's local time
-  entries: List<Entry> = [],  // those of the accession number that was asked about
-  // It has none, but the line for its started boxes may be part of one.
-  is_cut_short: Bool = false,
-  remarks: List<Text> = [],  // all that follows the date, on each ISSUED line for the started boxes
-  // If it has no entries, the boxes of the first ISSUED line whose remark mentions its number.
-  mention: Span? = none,
-  // The boxes of an ISSUED line that isn't the accession's, but has one of its boxes.
-  overlap: Span? = none,
+pub data Collection { title: Text, numbers: Numbers }
+
+// What a collection's ISSUED lines say about an accession number.
+pub type Standing =
+  | absent
+  | mentioned(Span)  // No line is its own, and these are the boxes of the first that mentions it.
+  // It has these lines. `overlap` is the boxes of a line that isn't its own, but has one of its
+  // boxes.
+  | recorded(entries: List<Entry>, overlap: Span?)
+
+pub fn Standing.entries(self) -> [Entry] {
+  if self is :recorded(entries, _) { entries } else { [] }
+}
+
+pub fn Standing.overlap(self) -> Span? {
+  if self is :recorded(_, overlap) { overlap } else { none }
+}
+
+// There's a field for each thing that `look_up` is asked about, all from one reading of the file.
+pub data Answer {
+  collection: Collection,
+  accession: Standing = :absent,
+  remarks: List<Text> = [],  // all that follows the date, on each ISSUED line for just those boxes
+  as_of: Date,               // the day of the answer, in the register's local time
 }
 
 // One write to the register, which is the ISSUED line for a new accrual.
@@ -44,10 +56,12 @@ pub port Registers {
   // The codes that it declared when it was last read.
   Register.codes(self) readonly -> Set<Text>
 
-  Register.look_up(self, code: Str, number: Str?, started: Span?) readonly -> Collection?
+  // Asks about a collection, and about any accession number and run of boxes in it. Returns none if
+  // there's no such collection.
+  Register.look_up(self, code: Str, number: Str?, boxes: Span?) readonly -> Answer?
     fails RegisterError
     // Numbering from a highest number that's too low would use a withdrawn one again.
-    guarded claim if succeeds and result is some(found) { found.numbers.is_consistent() }
+    guarded claim if succeeds and result is some(found) { found.collection.numbers.is_consistent() }
 
   // Fails unless the boxes come just after the collection's highest number, and none of its ISSUED
   // remarks mentions the accession number.

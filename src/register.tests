@@ -9,6 +9,10 @@ pub fn sample_register() -> Register {
   Register.open(grants.writable("testdata/archive"), file_name)
 }
 
+pub fn sample_answer(take numbers: Numbers, take accession: Standing = :absent) -> Answer {
+  Answer { collection: Collection { title: "Mayor", numbers }, accession, as_of: sample_date }
+}
+
 pub fn sample_write(code: Str, boxes: Span, number: Str? = none, remark: Str? = none) -> Write {
   Write { code, boxes, date: sample_date, number, remark }
 }
@@ -16,24 +20,25 @@ pub fn sample_write(code: Str, boxes: Span, number: Str? = none, remark: Str? = 
 test "the register reports issued and withdrawn numbers" {
   register = sample_register()
   found = register.look_up("MS-12", none, none) else panic("the sample has this collection")
-  expect found.title == "Papers of Mayor Ada Brandt"
-  expect found.numbers == Numbers { issued: [span(1, 40)], withdrawn: [span(39, 40)] }
+  expect found.collection.title == "Papers of Mayor Ada Brandt"
+  expect found.collection.numbers == Numbers { issued: [span(1, 40)], withdrawn: [span(39, 40)] }
   expect register.look_up("MS-99", none, none) is none
 }
 
 test "numbers are recorded only once" {
   register = sample_register()
   register.record(sample_write("SOC-3", span(8, 9)))
-  expect register.look_up("SOC-3", none, none)?.numbers.issued == [span(1, 4), span(7, 9)]
+  expect register.look_up("SOC-3", none, none)?.collection.numbers.issued
+    == [span(1, 4), span(7, 9)]
   expect register.record(sample_write("SOC-3", span(8, 9))) fails RegisterError { .. }
 }
 
 test "the register reports an accession's entries, in its own collection" {
   register = sample_register()
   register.record(sample_write("SOC-3", span(8, 9), "27.1"))
-  expect register.look_up("SOC-3", "27.1", none)?.entries
-    == [Entry { boxes: span(8, 9), date: "2026-12-31" }]
-  expect register.look_up("MS-12", "27.1", none)?.entries == []
+  expect register.look_up("SOC-3", "27.1", none)?.accession
+    == some(:recorded([Entry { boxes: span(8, 9), date: "2026-12-31" }], none))
+  expect register.look_up("MS-12", "27.1", none)?.accession is some(:absent)
 }
 
 test "a line's remark is reported whole, when its boxes are asked about" {
@@ -52,7 +57,7 @@ test "an answer whose highest number is below a withdrawn one is stopped" {
   sim.allow_panics(1)
   register = sample_register()
   numbers = Numbers { issued: [span(1, 38)], withdrawn: [span(39, 40)] }
-  Registers.look_up.answer_next(Collection { title: "", numbers, as_of: sample_date })
+  Registers.look_up.answer_next(sample_answer(numbers))
   expect tasks.isolated(() => register.look_up("MS-12", none, none)) fails tasks.StopReport {
     reason: :panic,
     ..,

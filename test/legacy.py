@@ -219,17 +219,14 @@ class Accessions(unittest.TestCase):
             self.assertRaisesRegex(RegisterError, "already has", opened.record, "A", 3, 4, accession="27.1")
         self.assertEqual(FILE.read_text(), "COLLECTION A Papers of A\nISSUED A 1-2 2026-12-31 accrual [27.1]\n")
 
-    def test_an_entry_that_was_cut_short_before_its_accession_is_recognized(self):
+    def test_an_entry_that_was_cut_short_has_its_accession_only_with_the_closing_bracket(self):
         register().record("A", 1, 40, accession="27.1")
         whole = FILE.read_text()
         for end in range(whole.index(" accrual"), len(whole) + 1):
             FILE.write_text(whole[:end] + "\nISSUED A 41 n.d.\n")
-            book = Register(FILE)
-            self.assertNotEqual(book.may_be_cut_short("A", 1, 40, "27.1"), bool(book.entries_for("A", "27.1")), end)
-
-    def test_no_other_entry_is_taken_for_it(self):
-        for entry in ["ISSUED A 1-41 n.d.", "WITHDRAWN A 1-40 n.d.", "ISSUED A 1-40 n.d. gift", "ISSUED A 1-40 n.d. accrual [27.2]"]:
-            self.assertFalse(register(entry).may_be_cut_short("A", 1, 40, "27.1"), entry)
+            book, remark = Register(FILE), whole[whole.index("accrual"):end].rstrip("\n")
+            self.assertEqual(book.remarks_on("A", 1, 40), [remark])
+            self.assertEqual(bool(book.entries_for("A", "27.1")), "]" in remark, end)
 
 
 class Mentions(unittest.TestCase):
