@@ -17,19 +17,18 @@ import bisect
 import codecs
 import contextlib
 import datetime
-import itertools
 import os
 import re
 import sys
 from collections import defaultdict, namedtuple
 
-# issued and withdrawn are sorted lists of (first, last). A withdrawn number is in both.
-Collection = namedtuple("Collection", "title issued withdrawn")
+# An entry's line. boxes is the word as it was written, and remark is the bytes after the date.
+# accession is the number that it belongs to, or None. Lines sort by their boxes.
+_Line = namedtuple("_Line", "first last line_number is_issued boxes date remark accession")
 
-_Line = namedtuple("_Line", "number words text")
-
-_BOXES = re.compile(r"([0-9]+)(?:-([0-9]+))?")
-_DATE = re.compile(r"[0-9]{4}-[0-9]{2}-[0-9]{2}|c\.[0-9]{4}|n\.d\.")
+_BOXES = re.compile(rb"([0-9]+)(?:-([0-9]+))?")
+_DATE = re.compile(rb"[0-9]{4}-[0-9]{2}-[0-9]{2}|c\.[0-9]{4}|n\.d\.")
+_ACCESSION = re.compile(rb"accrual\s+\[([^\]\s]+)\]")
 
 # A remark mentions an accession number if that's the whole of such a run.
 _MENTION = re.compile(rb"[A-Za-z0-9]+(?:[./-][A-Za-z0-9]+)*")
@@ -47,8 +46,8 @@ def _opening():
         raise RegisterError(f"can't open the register: {error.strerror}") from error
 
 
-def _die(line, reason):
-    print(f"FATAL: line {line.number} of the register: {reason}", file=sys.stderr, flush=True)
+def _die(line_number, reason):
+    print(f"FATAL: line {line_number} of the register: {reason}", file=sys.stderr, flush=True)
     os._exit(70)
 
 
@@ -59,56 +58,139 @@ def _decode(word):
         return word.decode("latin-1")  # The oldest entries are from before UTF-8.
 
 
-def _span(line):
+def _read_line(line_number, text):
     # Insisting on the date keeps "1 - 40" or "1-10 15-20" from being read as fewer boxes.
-    kind, _, boxes, date = (line.words + ["", ""])[:4]
-    match = _BOXES.fullmatch(boxes)
-    if kind not in ("ISSUED", "WITHDRAWN") or not match or not _DATE.fullmatch(date):
-        _die(line, "can't read this entry")
-    first, last = int(match[1]), int(match[2] or match[1])
+    kind, _, boxes, date, remark = (text.split(maxsplit=4) + [b"", b"", b""])[:5]
+    span = _BOXES.fullmatch(boxes)
+    if kind not in (b"ISSUED", b"WITHDRAWN") or not span or not _DATE.fullmatch(date):
+        _die(line_number, "can't read this entry")
+    first, last = int(span[1]), int(span[2] or span[1])
     if first > last:
-        _die(line, "the boxes run backwards")
-    return first, last
-
-
-def _accession(words):
-    match words[:6]:
-        case ["ISSUED", _, _, _, "accrual", word] if word.startswith("[") and "]" in word:
-            return word[1:word.index("]")]
-    return None
-
-
-def _remark(line):
-    return b"".join(line.text.split(maxsplit=4)[4:])
-
-
-def _add_mentions(mentions, line):
-    if line.words[0] == "ISSUED":
-        for word in _MENTION.findall(_remark(line)):
-            mentions.setdefault(word, line)
-
-
-def _merged(spans):
-    runs = []
-    for first, last in sorted(spans):
-        if runs and first <= runs[-1][1] + 1:
-            runs[-1] = (runs[-1][0], max(runs[-1][1], last))
-        else:
-            runs.append((first, last))
-    return runs
+        _die(line_number, "the boxes run backwards")
+    is_issued = kind == b"ISSUED"
+    bracket = _ACCESSION.match(remark) if is_issued else None
+    return _Line(first, last, line_number, is_issued, boxes, date.decode(), remark, bracket and _decode(bracket[1]))
 
 
 def _warn_if_dated_after(line, today):
     try:
-        date = datetime.date.fromisoformat(line.words[3])
+        date = datetime.date.fromisoformat(line.date)
     except ValueError:
-        _die(line, "can't read this date")
+        _die(line.line_number, "can't read this date")
     if date > today:
-        print(f"WARNING: line {line.number} of the register is dated after today", file=sys.stderr, flush=True)
+        print(f"WARNING: line {line.line_number} of the register is dated after today", file=sys.stderr, flush=True)
 
 
 def _version(stat):
     return stat.st_ino, stat.st_size, stat.st_mtime_ns
+
+
+def _extend_runs(runs, lines):
+    for line in sorted(lines):
+        if runs and line.first <= runs[-1][1] + 1:
+            runs[-1] = (runs[-1][0], max(runs[-1][1], line.last))
+        else:
+            runs.append((line.first, line.last))
+
+
+# These four are the indexes of a collection's lines. Each is made when it's first needed, and is
+# kept current only by its add(). That gets all the lines so far, and then each one that's recorded,
+# whose boxes are always above the others'.
+
+
+class _Numbers:
+    def __init__(self):
+        self.issued, self.withdrawn = [], []
+
+    def add(self, lines):
+        _extend_runs(self.issued, lines)
+        _extend_runs(self.withdrawn, [line for line in lines if not line.is_issued])
+
+
+class _LinesByAccession(dict):
+    def add(self, lines):
+        for line in lines:
+            if line.accession:
+                self.setdefault(line.accession, []).append(line)
+
+
+class _FirstMentions(dict):
+    def add(self, lines):
+        for line in lines:
+            if line.is_issued:
+                for word in _MENTION.findall(line.remark):
+                    self.setdefault(word, line)
+
+
+class _IssuesInOrder:
+    def __init__(self):
+        self.lines, self.reach = [], []  # reach has the highest box up to each line.
+
+    def add(self, lines):
+        highest = self.reach[-1] if self.reach else 0
+        for line in sorted(line for line in lines if line.is_issued):
+            highest = max(highest, line.last)
+            self.lines.append(line)
+            self.reach.append(highest)
+
+
+class Collection:
+    """One collection's entries. To see any later edit of the file, ask the Register for it again."""
+
+    def __init__(self, title, lines):
+        self.title, self._lines, self._indexes = title, lines, {}
+
+    @property
+    def issued(self):
+        """The runs of numbers that have been used, withdrawn ones included, as a sorted list of (first, last)."""
+        return list(self._index(_Numbers).issued)
+
+    @property
+    def withdrawn(self):
+        """The runs of numbers that have been withdrawn, as a sorted list of (first, last)."""
+        return list(self._index(_Numbers).withdrawn)
+
+    def entries_for(self, accession):
+        """Returns (first, last, date) for each entry of an accession."""
+        return [(line.first, line.last, line.date) for line in self._index(_LinesByAccession).get(accession, [])]
+
+    def first_mention(self, accession):
+        """Returns (first, last) for the first ISSUED entry whose remark mentions an accession, or None."""
+        if accession is None:
+            return None
+        line = self._index(_FirstMentions).get(accession.encode())
+        return line and (line.first, line.last)
+
+    def overlap(self, accession):
+        """Returns (first, last) for an ISSUED entry that isn't an accession's but has one of its boxes, or None."""
+        for own_first, own_last in sorted({(first, last) for first, last, _ in self.entries_for(accession)}):
+            issues = self._index(_IssuesInOrder)
+            for at in range(bisect.bisect_left(issues.reach, own_first), len(issues.lines)):
+                line = issues.lines[at]
+                if line.first > own_last:
+                    break
+                if line.last >= own_first and line.accession != accession:
+                    return line.first, line.last
+        return None
+
+    def remarks_on(self, first, last):
+        """Returns all that follows the date, on each entry that begins as record()'s does for these boxes."""
+        boxes = f"{first}-{last}".encode()
+        return [_decode(line.remark) for line in self._lines if line.is_issued and line.boxes == boxes]
+
+    def _index(self, kind):
+        if kind not in self._indexes:
+            index = kind()
+            index.add(self._lines)
+            self._indexes[kind] = index
+        return self._indexes[kind]
+
+    def _add_recorded(self, line, today):
+        if self._lines:
+            _warn_if_dated_after(self._lines[-1], today)
+        self._lines.append(line)
+        for index in self._indexes.values():
+            index.add([line])
 
 
 class Register:
@@ -130,55 +212,9 @@ class Register:
         if version != self._version:
             self._load()
         if code in self._titles and code not in self._collections:
-            lines = self._entries[code]
-            issued = _merged(_span(line) for line in lines)
-            withdrawn = _merged(_span(line) for line in lines if line.words[0] == "WITHDRAWN")
-            self._collections[code] = Collection(self._titles[code], issued, withdrawn)
+            lines = [_read_line(*numbered) for numbered in self._texts[code]]
+            self._collections[code] = Collection(self._titles[code], lines)
         return self._collections.get(code)
-
-    def entries_for(self, code, accession):
-        """Returns (first, last, date) for each entry of an accession, as collection() last read the file."""
-        return [(*_span(line), line.words[3]) for line in self._accessions.get((code, accession), [])]
-
-    def first_mention(self, code, accession):
-        """Returns (first, last) for the first ISSUED entry whose remark mentions an accession, or None."""
-        if accession is None:
-            return None
-        if code not in self._mentions:
-            mentions = {}
-            for line in self._entries[code]:
-                _add_mentions(mentions, line)
-            self._mentions[code] = mentions
-        line = self._mentions[code].get(accession.encode())
-        return line and _span(line)
-
-    def overlap(self, code, accession):
-        """Returns (first, last) for an ISSUED entry that isn't an accession's but has one of its boxes, or None."""
-        own_spans = {_span(line) for line in self._accessions.get((code, accession), [])}
-        for own_first, own_last in sorted(own_spans):
-            issues, reach = self._issues_in_order(code)
-            for at in range(bisect.bisect_left(reach, own_first), len(issues)):
-                first, last, line = issues[at]
-                if first > own_last:
-                    break
-                if last >= own_first and _accession([_decode(word) for word in line.text.split()]) != accession:
-                    return first, last
-        return None
-
-    def _issues_in_order(self, code):
-        """Returns (first, last, line) for each ISSUED entry, and the highest box up to each of them.
-
-        record() needn't add to these, since its boxes are above every other entry's.
-        """
-        if code not in self._issues:
-            issues = sorted((*_span(line), line) for line in self._entries[code] if line.words[0] == "ISSUED")
-            self._issues[code] = issues, list(itertools.accumulate((last for _, last, _ in issues), max))
-        return self._issues[code]
-
-    def remarks_on(self, code, first, last):
-        """Returns all that follows the date, on each entry that begins as record()'s does for these boxes."""
-        start = ["ISSUED", code, f"{first}-{last}"]
-        return [_decode(_remark(line)) for line in self._entries[code] if line.words[:3] == start]
 
     def record(self, code, first, last, today=None, accession=None, remark=None):
         """Issues the boxes from first to last. They're on the disk when this returns.
@@ -188,12 +224,13 @@ class Register:
         collection = self.collection(code)
         if collection is None:
             raise RegisterError(f"there's no collection {code}")
-        highest = collection.issued[-1][1] if collection.issued else 0
+        issued = collection.issued
+        highest = issued[-1][1] if issued else 0
         if not highest + 1 == first <= last:
             raise RegisterError(f"the next box of {code} is {highest + 1}, so {first}-{last} can't be issued")
-        if self.entries_for(code, accession):
+        if accession and collection.entries_for(accession):
             raise RegisterError(f"{code} already has accession {accession}")
-        if mention := self.first_mention(code, accession):
+        if mention := collection.first_mention(accession):
             raise RegisterError(f"the register's line for {code} {mention[0]}-{mention[1]} now mentions {accession}")
 
         today = today or datetime.date.today()
@@ -205,16 +242,8 @@ class Register:
         text = " ".join(words).encode()
         version = self._append(text + b"\n")
 
-        lines = self._entries[code]
-        if lines:
-            _warn_if_dated_after(lines[-1], today)
         self._line_count += 1
-        lines.append(_Line(self._line_count, words, text))
-        if accession:
-            self._accessions[code, accession].append(lines[-1])
-        if code in self._mentions:
-            _add_mentions(self._mentions[code], lines[-1])
-        self._collections[code] = collection._replace(issued=_merged(collection.issued + [(first, last)]))
+        collection._add_recorded(_read_line(self._line_count, text), today)
         self._version = version
 
     def _append(self, text):
@@ -256,27 +285,25 @@ class Register:
             os.fsync(file.fileno())
 
         lines = contents.removeprefix(codecs.BOM_UTF8).splitlines()
-        titles, entries, accessions = {}, defaultdict(list), defaultdict(list)
-        for number, text in enumerate(lines, 1):
-            words = [_decode(word) for word in text.split()]
-            if not words or words[0].startswith("#"):
+        titles, texts = {}, defaultdict(list)
+        for line_number, text in enumerate(lines, 1):
+            words = text.split(maxsplit=2)
+            if not words or words[0].startswith(b"#"):
                 continue
             if len(words) < 2:
-                raise RegisterError(f"line {number} of the register names no collection")
-            if words[0] == "COLLECTION":
-                titles[words[1]] = " ".join(words[2:])
+                raise RegisterError(f"line {line_number} of the register names no collection")
+            code = _decode(words[1])
+            if words[0] == b"COLLECTION":
+                titles[code] = " ".join(_decode(word) for word in text.split()[2:])
             else:
-                line = _Line(number, words[:4], text)
-                entries[words[1]].append(line)
-                if words[4:5] == ["accrual"] and (accession := _accession(words)):
-                    accessions[words[1], accession].append(line)
+                texts[code].append((line_number, text))
 
         # An entry with a mistyped code could hold any collection's highest number.
-        for code, (line, *_) in entries.items():
+        for code, ((line_number, _), *_) in texts.items():
             if code not in titles:
-                raise RegisterError(f"line {line.number} of the register names an unknown collection, {code}")
+                raise RegisterError(f"line {line_number} of the register names an unknown collection, {code}")
 
-        self._titles, self._entries, self._accessions = titles, entries, accessions
-        self._collections, self._mentions, self._issues = {}, {}, {}  # A collection's are worked out when needed.
+        # The rest of an entry is read only when its collection is asked for, so it can crash no other.
+        self._titles, self._texts, self._collections = titles, texts, {}
         self._contents, self._line_count = bytearray(contents), len(lines)
         self._version = version

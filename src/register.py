@@ -26,6 +26,14 @@ def optional_span(pair) -> Span | None:
     return None if pair is None else Span(*pair)
 
 
+def standing(collection: accession_register.Collection, number: str) -> Standing:
+    entries = [Entry(boxes=Span(first, last), date=date) for first, last, date in collection.entries_for(number)]
+    if entries:
+        return Standing.recorded(entries=entries, overlap=optional_span(collection.overlap(number)))
+    mention = collection.first_mention(number)
+    return Standing.absent if mention is None else Standing.mentioned(Span(*mention))
+
+
 # The older module isn't thread-safe. The command makes one call at a time.
 class Register:
     def __init__(self, path: str):
@@ -47,17 +55,10 @@ class Register:
         numbers = Numbers(issued=spans(found.issued), withdrawn=spans(found.withdrawn))
         return Answer(
             collection=Collection(title=found.title, numbers=numbers),
-            accession=Standing.absent if number is None else self._standing(code, number),
-            remarks=[] if boxes is None else self._register.remarks_on(code, boxes.first, boxes.last),
+            accession=Standing.absent if number is None else standing(found, number),
+            remarks=[] if boxes is None else found.remarks_on(boxes.first, boxes.last),
             as_of=datetime.date.today(),
         )
-
-    def _standing(self, code: str, number: str) -> Standing:
-        entries = [Entry(boxes=Span(first, last), date=date) for first, last, date in self._register.entries_for(code, number)]
-        if entries:
-            return Standing.recorded(entries=entries, overlap=optional_span(self._register.overlap(code, number)))
-        mention = self._register.first_mention(code, number)
-        return Standing.absent if mention is None else Standing.mentioned(Span(*mention))
 
     def record(self, write: Write) -> None:
         with reporting_errors():

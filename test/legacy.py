@@ -27,6 +27,10 @@ def register(entries=""):
     return Register(FILE)
 
 
+def summary(collection):
+    return collection.title, collection.issued, collection.withdrawn
+
+
 def add_by_hand(line):
     with FILE.open("a") as file:
         file.write(line)
@@ -67,7 +71,7 @@ def failing_sync():
 class Reading(unittest.TestCase):
     def test_reports_issued_and_withdrawn_numbers(self):
         book = register("ISSUED A 20 n.d.\nISSUED A 1-5 c.1962\nISSUED A 6-9 1998-03-02 gift\nWITHDRAWN A 2-3 n.d.\n")
-        self.assertEqual(book.collection("A"), ("Papers of A", [(1, 9), (20, 20)], [(2, 3)]))
+        self.assertEqual(summary(book.collection("A")), ("Papers of A", [(1, 9), (20, 20)], [(2, 3)]))
         self.assertIsNone(book.collection("a"))
 
     def test_a_withdrawn_number_counts_as_issued(self):
@@ -76,7 +80,7 @@ class Reading(unittest.TestCase):
 
     def test_reads_old_encodings_and_line_endings(self):
         FILE.write_bytes(b"\xef\xbb\xbf# old\r\n\r\nCOLLECTION A Caf\xe9 \t Z\xc3\xbcrich\rISSUED A 3 n.d.")
-        self.assertEqual(Register(FILE).collection("A"), ("Café Zürich", [(3, 3)], []))
+        self.assertEqual(summary(Register(FILE).collection("A")), ("Café Zürich", [(3, 3)], []))
 
     def test_notices_an_edit_by_hand(self):
         book = register()
@@ -103,7 +107,7 @@ class Reading(unittest.TestCase):
         for boxes in ["14a n.d.", "1 - 40 n.d.", "1-10 15-20 n.d.", "41-8 n.d.", "1-4", ""]:
             book = register(f"COLLECTION B\nISSUED A {boxes}\n")
             self.assertTrue(crashes(lambda: book.collection("A")), boxes)
-            self.assertEqual(book.collection("B"), ("", [], []))
+            self.assertEqual(summary(book.collection("B")), ("", [], []))
 
     def test_an_unknown_kind_of_entry_is_never_skipped(self):
         book = register("ISUED A 1-4 n.d.\n")
@@ -196,26 +200,26 @@ class Accessions(unittest.TestCase):
             "COLLECTION B\nISSUED B 1 n.d. accrual [27.1]\n"
             "ISSUED A 1-2 c.1962 accrual [27.1] shelved in bay 4\nISSUED\tA  03 1998-03-02\taccrual  [27.1]\n"
         )
-        self.assertEqual(book.entries_for("A", "27.1"), [(1, 2, "c.1962"), (3, 3, "1998-03-02")])
+        self.assertEqual(book.collection("A").entries_for("27.1"), [(1, 2, "c.1962"), (3, 3, "1998-03-02")])
 
     def test_anything_may_follow_the_bracket(self):
         for byte in range(256):
             FILE.write_bytes(b"COLLECTION A\nISSUED A 1 n.d. accrual [27.1]%c" % byte)
-            self.assertEqual(Register(FILE).entries_for("A", "27.1"), [(1, 1, "n.d.")], byte)
+            self.assertEqual(Register(FILE).collection("A").entries_for("27.1"), [(1, 1, "n.d.")], byte)
 
     def test_no_other_entry_belongs_to_it(self):
         remarks = ["", "accrual", "accrual 27.1", "accrual [27.10]", "accrual [27.1", "Accrual [27.1]",
                    "see accrual [27.1]", "accrual [] [27.1]"]
         entries = "".join(f"ISSUED A 1 n.d. {remark}\n" for remark in remarks)
         book = register(entries + "WITHDRAWN A 1 n.d. accrual [27.1]\n# ISSUED A 1 n.d. accrual [27.1]\n")
-        self.assertEqual(book.entries_for("A", "27.1"), [])
-        self.assertEqual(book.entries_for("A", None), [])
+        self.assertEqual(book.collection("A").entries_for("27.1"), [])
+        self.assertEqual(book.collection("A").entries_for(None), [])
 
     def test_an_accession_is_recorded_only_once(self):
         book = register()
         book.record("A", 1, 2, datetime.date(2026, 12, 31), "27.1")
         for opened in [book, Register(FILE)]:
-            self.assertEqual(opened.entries_for("A", "27.1"), [(1, 2, "2026-12-31")])
+            self.assertEqual(opened.collection("A").entries_for("27.1"), [(1, 2, "2026-12-31")])
             self.assertRaisesRegex(RegisterError, "already has", opened.record, "A", 3, 4, accession="27.1")
         self.assertEqual(FILE.read_text(), "COLLECTION A Papers of A\nISSUED A 1-2 2026-12-31 accrual [27.1]\n")
 
@@ -225,8 +229,8 @@ class Accessions(unittest.TestCase):
         for end in range(whole.index(" accrual"), len(whole) + 1):
             FILE.write_text(whole[:end] + "\nISSUED A 41 n.d.\n")
             book, remark = Register(FILE), whole[whole.index("accrual"):end].rstrip("\n")
-            self.assertEqual(book.remarks_on("A", 1, 40), [remark])
-            self.assertEqual(bool(book.entries_for("A", "27.1")), "]" in remark, end)
+            self.assertEqual(book.collection("A").remarks_on(1, 40), [remark])
+            self.assertEqual(bool(book.collection("A").entries_for("27.1")), "]" in remark, end)
 
 
 class Mentions(unittest.TestCase):
@@ -237,7 +241,7 @@ class Mentions(unittest.TestCase):
         cases = list(itertools.product(beside, repeat=2))
         book = register("".join(f"COLLECTION {at}\nISSUED {at} 3-4 n.d. {before[::-1]}27.1{after}\n" for at, (before, after) in enumerate(cases)))
         for at, case in enumerate(cases):
-            self.assertEqual(book.first_mention(f"{at}", "27.1"), (3, 4) if hiding.isdisjoint(case) else None, case)
+            self.assertEqual(book.collection(f"{at}").first_mention("27.1"), (3, 4) if hiding.isdisjoint(case) else None, case)
 
     def test_only_the_remarks_of_the_collection_s_issued_entries_count(self):
         book = register(
@@ -245,11 +249,11 @@ class Mentions(unittest.TestCase):
             "# ISSUED B-1 5 n.d. 27.1\nISSUED A 1 n.d. 27.1\n"
         )
         for number in ["27.1", "B-1", "1-4", "2027-01-07", "A27.2", None]:
-            self.assertIsNone(book.first_mention("B-1", number), number)
+            self.assertIsNone(book.collection("B-1").first_mention(number), number)
 
     def test_an_accession_is_not_recorded_if_it_has_been_mentioned_since_it_was_looked_up(self):
         book = register()
-        self.assertIsNone(book.first_mention("A", "27.1"))
+        self.assertIsNone(book.collection("A").first_mention("27.1"))
         add_by_hand("ISSUED A 1 n.d. not 27.1.2 but 27.1\n")
         before = FILE.read_text()
         self.assertRaisesRegex(RegisterError, "1-1 now mentions 27.1", book.record, "A", 2, 3, accession="27.1")
@@ -267,16 +271,16 @@ class Overlaps(unittest.TestCase):
             for accession in ["1.1", "1.2", "1.3"]:
                 own = {box for (first, last), number in issues if number == accession for box in range(first, last + 1)}
                 others = [span for span, number in issues if number != accession and own & set(range(span[0], span[1] + 1))]
-                self.assertIn(book.overlap("A", accession), others or [None], entries)
+                self.assertIn(book.collection("A").overlap(accession), others or [None], entries)
 
     def test_an_entry_that_is_added_later_is_seen(self):
         book = register()
         for box in [1, 2]:
             book.record("A", box, box, accession=f"27.{box}")
-            self.assertIsNone(book.overlap("A", f"27.{box}"))
+            self.assertIsNone(book.collection("A").overlap(f"27.{box}"))
         add_by_hand("ISSUED A 2-5 n.d.\n")
-        book.collection("A")
-        self.assertEqual((book.overlap("A", "27.1"), book.overlap("A", "27.2")), (None, (2, 5)))
+        collection = book.collection("A")
+        self.assertEqual((collection.overlap("27.1"), collection.overlap("27.2")), (None, (2, 5)))
 
 
 class Remarks(unittest.TestCase):
@@ -289,13 +293,13 @@ class Remarks(unittest.TestCase):
             "ISSUED A 3-3 2026-12-31 accrual [27.1] [27.2] came with it",
         ])
         for opened in [book, Register(FILE)]:
-            self.assertEqual(opened.remarks_on("A", 1, 2), ["accrual don de la Société -- shelf # 3"])
-            self.assertEqual(opened.entries_for("A", "27.1"), [(3, 3, "2026-12-31")])
-            self.assertEqual(opened.entries_for("A", "27.2"), [])
+            self.assertEqual(opened.collection("A").remarks_on(1, 2), ["accrual don de la Société -- shelf # 3"])
+            self.assertEqual(opened.collection("A").entries_for("27.1"), [(3, 3, "2026-12-31")])
+            self.assertEqual(opened.collection("A").entries_for("27.2"), [])
 
     def test_only_an_issue_of_just_those_boxes_is_reported(self):
         book = register("COLLECTION B\nISSUED B 1-2 n.d. a\nISSUED A 1-3 n.d. b\nWITHDRAWN A 1-2 n.d. c\nISSUED A 1-2 n.d.\n")
-        self.assertEqual(book.remarks_on("A", 1, 2), [""])
+        self.assertEqual(book.collection("A").remarks_on(1, 2), [""])
 
     def test_a_remark_that_was_cut_short_is_never_read_as_whole(self):
         register().record("A", 1, 40, remark="la Société")
@@ -304,7 +308,7 @@ class Remarks(unittest.TestCase):
             FILE.write_bytes(whole[:end])
             book = Register(FILE)
             self.assertEqual(book.collection("A").issued, [(1, 40)])
-            self.assertEqual(book.remarks_on("A", 1, 40) == ["accrual la Société"], end >= len(whole) - 1, end)
+            self.assertEqual(book.collection("A").remarks_on(1, 40) == ["accrual la Société"], end >= len(whole) - 1, end)
 
 
 class EditsDuringAWrite(unittest.TestCase):
@@ -381,6 +385,9 @@ class AtEveryStep(unittest.TestCase):
     ENTRIES = "ISSUED A 1-40 1998-03-02\nCOLLECTION B\nISSUED B 1-40 1998-03-02\n"
 
     def check(self, interruption):
+        def answers(found):
+            return summary(found), found.entries_for("27.1"), found.first_mention("27.1"), found.overlap("27.1")
+
         for must_read_again, accession in itertools.product([False, True], [None, "27.1"]):
             for step in itertools.count():
                 book = register(self.ENTRIES)
@@ -401,9 +408,7 @@ class AtEveryStep(unittest.TestCase):
                 if was_written is not None:
                     self.assertEqual(FILE.read_text().count("ISSUED A 41-42 "), int(was_written), place)
                 for code in "AB":
-                    self.assertEqual(book.collection(code), Register(FILE).collection(code), place)
-                self.assertEqual(book.entries_for("A", accession), Register(FILE).entries_for("A", accession), place)
-                self.assertEqual(book.first_mention("A", accession), Register(FILE).first_mention("A", accession), place)
+                    self.assertEqual(answers(book.collection(code)), answers(Register(FILE).collection(code)), place)
             self.assertGreater(step, 30)
 
     def test_a_failure(self):
