@@ -5,7 +5,7 @@
 // number kept here, which a crash could leave out of date.
 import io
 import tasks
-import ./ledger { Ledger }
+import ./ledger { LastBoxes, Ledger }
 import ./line_format { full_remark, may_be_cut_short }
 import ./numbering { BoxNumber, Span, highest, shares_a_number }
 import ./progress { Progress }
@@ -26,9 +26,6 @@ pub type Accrual {
 }
 
 pub fn Accrual.boxes_to_label(self) -> List<Span> { @boxes.without(@withdrawn) }
-
-// The highest box that issued.txt has for each collection, by its code.
-pub type LastBoxes = Map<Text, BoxNumber>
 
 // All but the last leave the register as it was.
 pub type Problem =
@@ -75,8 +72,9 @@ fn look_up(register: Register, code: Str, number: Str?, boxes: Span? = none) -> 
   fail Problem.keeps_crashing
 }
 
-// Fails if the register is behind issued.txt, which holds up all of the collection's entries.
-fn look_up_in_full(
+// Fails if the register has lost a box that issued.txt has, which holds up all of the collection's
+// entries.
+fn look_up_unless_lost(
   register: Register,
   accession: Accession,
   last_boxes: LastBoxes,
@@ -85,12 +83,12 @@ fn look_up_in_full(
   // A collection is held up only for a true reason.
   claim if fails :unknown_collection { Registers.look_up(_, accession.collection) returned none }
   claim if fails :unknown_collection { (last_boxes.get(accession.collection) else 0) == 0 }
-  claim if fails :lost_box(number) {
-    last_boxes.get(accession.collection) == number
+  claim if fails :lost_box(box) {
+    last_boxes.get(accession.collection) == box
       and any Registers.look_up(_, asked) returned answer {
         asked == accession.collection
           and (if answer is some(found) { highest(found.collection.numbers.issued) } else { 0 })
-            < number
+            < box
       }
   }
 
@@ -108,15 +106,15 @@ fn look_up_in_full(
 
 // issued.txt has none of its boxes, unless it's a repeat and they're on the accession's own line.
 pub spec fn has_own_boxes(accrual: Accrual, kept: Ledger) -> Bool {
-  every line in kept.entries_of(accrual.collection) {
+  every line in kept.lines_of(accrual.collection) {
     not shares_a_number(line.boxes, accrual.boxes)
-      or (accrual.is_repeat and accrual.number is not none and line == ledger.entry_for(accrual))
+      or (accrual.is_repeat and accrual.number is not none and line == ledger.line_for(accrual))
   }
 }
 
 // If issued.txt has its accession number, that's with the same boxes.
 pub spec fn has_one_set(accrual: Accrual, kept: Ledger) -> Bool {
-  accrual.number is none or every line in kept.entries_of(accrual.collection) {
+  accrual.number is none or every line in kept.lines_of(accrual.collection) {
     line.number != accrual.number or line.boxes == accrual.boxes
   }
 }
@@ -125,11 +123,11 @@ pub spec fn has_one_set(accrual: Accrual, kept: Ledger) -> Bool {
 fn find(register: Register, accession: Accession, kept: Ledger, noted: Progress) -> Accrual? {
   // An accession is new only if neither file has its number.
   claim if succeeds and result is none and accession.number is not none {
-    (every line in kept.entries_of(accession.collection) { line.number != accession.number })
+    (every line in kept.lines_of(accession.collection) { line.number != accession.number })
       and any look_up(_, code, number) returned found {
         code == accession.collection
           and number == accession.number
-          and found.accession.entries().is_empty()
+          and found.accession.lines().is_empty()
       }
   }
 
@@ -138,8 +136,8 @@ fn find(register: Register, accession: Accession, kept: Ledger, noted: Progress)
     accrual.is_repeat and any look_up(_, code, number) returned found {
       code == accrual.collection
         and number == accrual.number
-        and not found.accession.entries().is_empty()
-        and (every entry in found.accession.entries() { entry.boxes == accrual.boxes })
+        and not found.accession.lines().is_empty()
+        and (every line in found.accession.lines() { line.boxes == accrual.boxes })
         and found.accession.overlap() is none
         and accrual.withdrawn == found.collection.numbers.withdrawn
         and highest(found.collection.numbers.issued) >= (kept.last_boxes.get(code) else 0)
@@ -150,20 +148,20 @@ fn find(register: Register, accession: Accession, kept: Ledger, noted: Progress)
     has_own_boxes(accrual, kept) and has_one_set(accrual, kept)
   }
 
-  claim if fails :disagreement(_) { repeats.agreed_entry failed _ }
+  claim if fails :disagreement(_) { repeats.agreed_line failed _ }
   claim if fails :overlap(_, other) {
     any look_up returned found { found.accession.overlap() == other }
   }
 
   claim if fails :other_count(boxes) {
     boxes.last - boxes.first + 1 != accession.count
-      and any repeats.agreed_entry returned some(entry) { entry.boxes == boxes }
+      and any repeats.agreed_line returned some(line) { line.boxes == boxes }
   }
 
   claim if fails :cut_short(boxes, number) {
     any look_up(_, _, _, asked) returned found {
       asked == boxes
-        and found.accession.entries().is_empty()
+        and found.accession.lines().is_empty()
         and found.remarks.any(remark => may_be_cut_short(remark, number))
     }
   }
@@ -173,13 +171,13 @@ fn find(register: Register, accession: Accession, kept: Ledger, noted: Progress)
 
   number = try accession.number
   started = noted.started_boxes(accession.collection, number)
-  found = look_up_in_full(register, accession, kept.last_boxes, started)
-  issued = kept.entries_of(accession.collection)
-  agreed = repeats.agreed_entry(number, found.accession.entries(), issued) catch disagreement {
+  found = look_up_unless_lost(register, accession, kept.last_boxes, started)
+  issued = kept.lines_of(accession.collection)
+  agreed = repeats.agreed_line(number, found.accession.lines(), issued) catch disagreement {
     fail Problem.disagreement(disagreement)
   }
 
-  entry = agreed else {
+  own = agreed else {
     // A kill can leave the register with an accession's boxes but not its number. If issued.txt has
     // those boxes, though, they went to a later accrual.
     if started is some(boxes)
@@ -191,16 +189,14 @@ fn find(register: Register, accession: Accession, kept: Ledger, noted: Progress)
     return none
   }
 
-  if found.accession.overlap() is some(other) { fail Problem.overlap(entry.boxes, other) }
-  if entry.boxes.last - entry.boxes.first != accession.count - 1 {
-    fail Problem.other_count(entry.boxes)
-  }
+  if found.accession.overlap() is some(other) { fail Problem.overlap(own.boxes, other) }
+  if own.boxes.last - own.boxes.first != accession.count - 1 { fail Problem.other_count(own.boxes) }
 
   Accrual {
     collection: accession.collection,
     title: found.collection.title,
-    boxes: entry.boxes,
-    date: entry.date,
+    boxes: own.boxes,
+    date: own.date,
     number,
     withdrawn: found.collection.numbers.withdrawn,
     is_repeat: true,
@@ -229,7 +225,7 @@ fn was_recorded(register: Register, write: Write) -> Bool {
         == if result { write.boxes.last } else { write.boxes.first - 1 }
       and (not result
         or write.number is none
-        or any entry in found.accession.entries() { entry.boxes == write.boxes })
+        or any line in found.accession.lines() { line.boxes == write.boxes })
   }
 
   // Boxes that were also issued by hand meanwhile aren't taken for this accession's.
@@ -248,7 +244,7 @@ fn was_recorded(register: Register, write: Write) -> Bool {
       asked == write.code
         and (highest(found.collection.numbers.issued) != write.boxes.last
           or (write.number is not none
-            and not found.accession.entries().any(entry => entry.boxes == write.boxes))
+            and not found.accession.lines().any(line => line.boxes == write.boxes))
           or (write.number is not none and found.accession.overlap() is not none)
           or (write.remark is not none
             and not found.remarks.has(full_remark(write.number, write.remark))))
@@ -261,7 +257,7 @@ fn was_recorded(register: Register, write: Write) -> Bool {
   latest = highest(found.collection.numbers.issued)
   if latest == boxes.first - 1 { return false }
   is_its_own = number is none
-    or (found.accession.entries().any(entry => entry.boxes == boxes)
+    or (found.accession.lines().any(line => line.boxes == boxes)
       and found.accession.overlap() is none)
   is_whole = remark is none or found.remarks.has(full_remark(number, remark))
   if latest != boxes.last or not is_its_own or not is_whole { fail Problem.unconfirmed(boxes) }
@@ -359,12 +355,12 @@ fn accrue(
     }
   }
 
-  claim if fails :lost_box(number) {
-    last_boxes.get(accession.collection) == number
+  claim if fails :lost_box(box) {
+    last_boxes.get(accession.collection) == box
       and any Registers.look_up(_, asked) returned answer {
         asked == accession.collection
           and (if answer is some(found) { highest(found.collection.numbers.issued) } else { 0 })
-            < number
+            < box
       }
   }
 
@@ -411,7 +407,7 @@ fn accrue(
     result.boxes.first > (last_boxes.get(result.collection) else 0)
   }
 
-  found = look_up_in_full(register, accession, last_boxes)
+  found = look_up_unless_lost(register, accession, last_boxes)
   boxes = found.collection.numbers.next_boxes(accession.count) else fail Problem.out_of_numbers
   if accession.number is some(number) {
     if found.accession is :mentioned(other) { fail Problem.mentioned(other, number) }

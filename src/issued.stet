@@ -2,7 +2,7 @@
 // Each accrual has the same line here as it has there.
 import io
 import ./accruals { Accrual }
-import ./ledger { Entry, Ledger }
+import ./ledger { IssuedLine, Ledger }
 import ./line_format
 import ./numbering { parse_span }
 
@@ -11,20 +11,24 @@ pub const file_name = "issued.txt"
 
 pub data Unreadable { line_numbers: List<Int> }
 
-type Line = skipped | entry(code: Text, Entry) | unreadable
+type Line = skipped | issued(code: Text, IssuedLine) | unreadable
 
-fn parse_entry(words: [[u8]]) -> Line? {
+fn parse_issued(words: [[u8]]) -> Line? {
   [kind, code, boxes, date, ..] = words else return none
   if kind != "ISSUED".bytes or not line_format.is_date(date) { return none }
 
-  entry = Entry { boxes: try parse_span(boxes), number: line_format.parse_accession_number(words) }
-  :entry(line_format.decode(code), entry)
+  issued = IssuedLine {
+    boxes: try parse_span(boxes),
+    number: line_format.parse_accession_number(words),
+  }
+
+  :issued(line_format.decode(code), issued)
 }
 
 fn parse_line(text: [u8]) -> Line {
   words = text.split_in(line_format.spaces).filter(word => not word.is_empty())
   if words.is_empty() or words[0].starts_with("#") { return :skipped }
-  parse_entry(words) else :unreadable
+  parse_issued(words) else :unreadable
 }
 
 fn parse(contents: [u8]) -> List<Line> {
@@ -36,16 +40,16 @@ fn ledger_of(lines: [Line]) -> Ledger {
   // No line is passed over for being unreadable.
   claim fails == any line in lines { line is :unreadable }
 
-  // Each collection has the entries that are on its lines, and no others.
+  // Each collection has its own ISSUED lines, and no others.
   claim if succeeds {
     every line in lines {
-      if line is :entry(code, entry) { result.entries_of(code).has(entry) }
+      if line is :issued(code, issued) { result.lines_of(code).has(issued) }
     }
   }
 
   claim if succeeds {
     every code: Text {
-      every entry in result.entries_of(code) { lines.has(:entry(code, entry)) }
+      every issued in result.lines_of(code) { lines.has(:issued(code, issued)) }
     }
   }
 
@@ -53,7 +57,7 @@ fn ledger_of(lines: [Line]) -> Ledger {
   for at, line in lines {
     match line {
       :skipped => {}
-      :entry(code, entry) => found.note(code, entry)
+      :issued(code, issued) => found.note(code, issued)
       :unreadable => line_numbers.push(at + 1)
     }
   }
@@ -75,7 +79,7 @@ pub fn read(path: Path) -> Ledger {
   ledger_of(parse(contents))
 }
 
-fn line_for(accrual: Accrual) -> Text {
+fn text_for(accrual: Accrual) -> Text {
   remark = line_format.full_remark(accrual.number, accrual.remark)
   "ISSUED {accrual.collection} {accrual.boxes.first}-{accrual.boxes.last} {accrual.date} {remark}\n"
 }
@@ -102,7 +106,7 @@ pub fn add(path: Path, accrual: Accrual) {
 
   // A kill can cut a write short, and part of an entry would stop later runs. So it's written as a
   // comment, and becomes an entry when its first byte is put right.
-  line = line_for(accrual)
+  line = text_for(accrual)
   start = log.size
   log.add("#{line[1..]}")
   in_place.write_at(start, line[..1])

@@ -1,5 +1,5 @@
 import system { FakeDisk }
-import ./accruals { LastBoxes, sample_accrual }
+import ./accruals { sample_accrual }
 import ./line_format
 import ./numbering { Span, span }
 import ./queue
@@ -11,7 +11,7 @@ const added = "ISSUED MS-12 41-80 2026-12-31 accrual\n"
 
 fn add_sample() { add("issued.txt", sample_accrual("MS-12", 41, 80)) }
 
-fn read_contents(contents: [u8]) -> LastBoxes { ledger_of(parse(contents)).last_boxes }
+fn read_contents(contents: [u8]) -> ledger.LastBoxes { ledger_of(parse(contents)).last_boxes }
 
 test "a missing file is empty, but one that can't be read isn't" {
   expect read("issued.txt").last_boxes.is_empty()
@@ -62,8 +62,8 @@ test "any other line is named, even one that has no line ending" {
 
 test "a line belongs to the accession that its remark begins with" {
   remark = each("accrual [27.1]", "accrual\t [27.1] shelved in bay 4")
-  expect ledger_of(parse("ISSUED A 3-4 n.d. {remark}")).entries_of("A")
-    == [Entry { boxes: span(3, 4), number: "27.1" }]
+  expect ledger_of(parse("ISSUED A 3-4 n.d. {remark}")).lines_of("A")
+    == [IssuedLine { boxes: span(3, 4), number: "27.1" }]
 }
 
 test "whatever follows the bracket" (tail: List<u8>) {
@@ -71,21 +71,21 @@ test "whatever follows the bracket" (tail: List<u8>) {
     "ISSUED A 3-4 n.d. accrual [27.1]",
     tail.filter(byte => not line_format.line_ends.has(byte)),
   ])
-  expect ledger_of(parse(line)).entries_of("A") == [Entry { boxes: span(3, 4), number: "27.1" }]
+  expect ledger_of(parse(line)).lines_of("A") == [IssuedLine { boxes: span(3, 4), number: "27.1" }]
 }
 
 test "any other line belongs to none" {
   remark =
     each("", "accrual", "accrual 27.1", "accrual [27.1", "Accrual [27.1]", "see accrual [27.1]")
-  expect ledger_of(parse("ISSUED A 3-4 n.d. {remark}")).entries_of("A")
-    == [Entry { boxes: span(3, 4), number: none }]
+  expect ledger_of(parse("ISSUED A 3-4 n.d. {remark}")).lines_of("A")
+    == [IssuedLine { boxes: span(3, 4), number: none }]
 }
 
 test "any accrual's line reads back" (boxes: Span) {
   number: Text? = each(none, "A27/16")
   add("issued.txt", sample_accrual("Zürich-1", boxes.first, boxes.last, number))
   expect (read("issued.txt").last_boxes.get("Zürich-1") else 0) == boxes.last
-  expect read("issued.txt").entries_of("Zürich-1") == [Entry { boxes, number }]
+  expect read("issued.txt").lines_of("Zürich-1") == [IssuedLine { boxes, number }]
 }
 
 table Piece | typed: Str {
@@ -109,8 +109,8 @@ test "no remark that the queue accepts changes what its line says" (pieces: List
   typed = pieces.map(piece => piece.typed).join("")
   entry = queue.Entry { line_number: 1, text: "A 2 {each("", "27.2")} -- {typed}" }
   accession = entry.accession(2) catch _ { return }
-  line = line_for(sample_accrual("A", 3, 4, accession.number, accession.remark))
-  [found] = ledger_of(parse(line)).entries_of("A") else panic("it isn't one entry")
+  line = text_for(sample_accrual("A", 3, 4, accession.number, accession.remark))
+  [found] = ledger_of(parse(line)).lines_of("A") else panic("it isn't one entry")
   expect found.boxes == span(3, 4)
 
   // Its brackets may hold a word that's nobody's accession number, as in [sic].

@@ -41,11 +41,11 @@ pub fn write(file: Path, accrual: Accrual) {
   claim before io.append_lines(path) { path == file }
   claim fails == io.append_lines failed _
 
-  ending = if accrual.number is some(accession) { "\t{accession}\n" } else { "\n" }
+  ending = if accrual.number is some(number) { "\t{number}\n" } else { "\n" }
   var batch = ""
   for boxes in accrual.boxes_to_label() {
-    for number in boxes.first..=boxes.last {
-      batch.add("{accrual.collection}\tBox {number}\t{accrual.title}{ending}")
+    for box in boxes.first..=boxes.last {
+      batch.add("{accrual.collection}\tBox {box}\t{accrual.title}{ending}")
       if batch.size >= batch_bytes {
         io.append_lines(file, batch)
         batch.clear()

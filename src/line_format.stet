@@ -25,7 +25,7 @@ pub fn parse_accession_number(words: [[u8]]) -> Text? {
 
 // All that follows the date on an accrual's line, as the register writes it.
 pub fn full_remark(number: Str?, remark: Str?) -> Text {
-  start = if number is some(accession) { "accrual [{accession}]" } else { "accrual" }
+  start = if number is some(given) { "accrual [{given}]" } else { "accrual" }
   if remark is some(text) { "{start} {text}" } else { start }
 }
 

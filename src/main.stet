@@ -73,8 +73,8 @@ fn describe(problem: accruals.Problem, code: Str) -> Text {
   match problem {
     :unknown_collection => "refused: there's no collection {code}"
     :out_of_numbers => "refused: {code} can't number that many boxes"
-    :lost_box(number) =>
-      "not recorded: the register has lost {code} box {number}. Was an older copy saved over it?"
+    :lost_box(box) =>
+      "not recorded: the register has lost {code} box {box}. Was an older copy saved over it?"
         + " See {issued.file_name} for the lines to copy back."
     :disagreement(disagreement) => "not recorded: {describe_disagreement(disagreement, code)}"
     :overlap(own, other) =>
@@ -168,7 +168,7 @@ fn done_line(entry: Entry, accrual: Accrual, is_already_done: Bool) -> Text {
 fn report_left(line_numbers: [Int], can_run_again: Bool) -> u8 {
   claim result == Exit.some_left.code and report called
 
-  lines = line_numbers.map(number => "{number}").join(", ")
+  lines = line_numbers.map(line_number => "{line_number}").join(", ")
   advice = if can_run_again {
     "The queue can be run again."
   } else {
@@ -183,12 +183,12 @@ fn keep(edit kept: Ledger, issued_file: Path, accrual: Accrual) {
   claim if succeeds {
     issued.add(issued_file, accrual) returned _
       or (issued.sync(issued_file) returned _
-        and (old kept).entries_of(accrual.collection).has(ledger.entry_for(accrual)))
+        and (old kept).lines_of(accrual.collection).has(ledger.line_for(accrual)))
   }
 
-  if kept.has(accrual) { return issued.sync(issued_file) }
+  if kept.has_repeat(accrual) { return issued.sync(issued_file) }
   issued.add(issued_file, accrual)
-  kept.note(accrual.collection, ledger.entry_for(accrual))
+  kept.note(accrual.collection, ledger.line_for(accrual))
 }
 
 spec fn has_write_failed() -> Bool {
@@ -318,18 +318,18 @@ fn work_through(
   // Each entry is compared with every line that issued.txt had, and every one that it has gained.
   claim before try_entry(_, _, given) {
     (every code: Text {
-      every line in issued_before.entries_of(code) { given.entries_of(code).has(line) }
+      every line in issued_before.lines_of(code) { given.lines_of(code).has(line) }
     })
       and every issued.add(_, added) returned _ {
-        given.entries_of(added.collection).has(ledger.entry_for(added))
+        given.lines_of(added.collection).has(ledger.line_for(added))
       }
   }
 
   // The register is only held to those numbers, and to boxes that this run has labelled.
   claim before try_entry(_, _, given) {
-    every code, number in given.last_boxes {
-      issued_before.last_boxes.get(code) == number or any labels.write(_, accrual) returned _ {
-        accrual.collection == code and accrual.boxes.last == number
+    every code, box in given.last_boxes {
+      issued_before.last_boxes.get(code) == box or any labels.write(_, accrual) returned _ {
+        accrual.collection == code and accrual.boxes.last == box
       }
     }
   }
@@ -359,16 +359,14 @@ fn work_through(
   var lines_left = List<Int>(), kept = issued_before, can_run_again = true
   for entry in entries {
     invariant every labels.write(_, earlier) returned _ {
-      kept.entries_of(earlier.collection).has(ledger.entry_for(earlier))
+      kept.lines_of(earlier.collection).has(ledger.line_for(earlier))
     }
 
     invariant every code: Text {
-      every line in at_first.entries_of(code) { kept.entries_of(code).has(line) }
+      every line in at_first.lines_of(code) { kept.lines_of(code).has(line) }
     }
 
-    invariant every code, number in at_first.last_boxes {
-      number <= (kept.last_boxes.get(code) else 0)
-    }
+    invariant every code, box in at_first.last_boxes { box <= (kept.last_boxes.get(code) else 0) }
 
     accrual = try_entry(
       register,
@@ -545,7 +543,7 @@ fn main() -> u8 {
     report(:not_started, match failure {
       io.Error(e) => "{e}"
       issued.Unreadable(e) => "{options.register}/{issued.file_name}: "
-        + e.line_numbers.map(number => "can't read line {number}").join(", ")
+        + e.line_numbers.map(line_number => "can't read line {line_number}").join(", ")
       register.RegisterError(e) => "{options.register}/{register.file_name}: {e.message}"
     })
   }

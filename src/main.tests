@@ -374,16 +374,20 @@ test "an accession number goes into the register, issued.txt and the labels" wit
 }
 
 // Has the register answer the next look-ups as if it had these lines for the accession.
-fn answer_with(times: Int, take entries: List<register.Entry>, take withdrawn: List<Span> = []) {
+fn answer_with(
+  times: Int,
+  take lines: List<register.AccessionLine>,
+  take withdrawn: List<Span> = [],
+) {
   numbers = Numbers { issued: [span(1, 50)], withdrawn }
-  accession: Standing = if entries.is_empty() { :absent } else { :recorded(entries, none) }
+  accession: Standing = if lines.is_empty() { :absent } else { :recorded(lines, none) }
   for _ in 0..times {
     Registers.look_up.answer_next(sample_answer(numbers, accession))
   }
 }
 
-fn by_hand(first: BoxNumber, last: BoxNumber) -> register.Entry {
-  register.Entry { boxes: span(first, last), date: "c.1962" }
+fn by_hand(first: BoxNumber, last: BoxNumber) -> register.AccessionLine {
+  register.AccessionLine { boxes: span(first, last), date: "c.1962" }
 }
 
 test "an accession that was entered by hand is finished, but for its withdrawn boxes"

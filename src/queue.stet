@@ -54,7 +54,7 @@ spec fn is_skipped(line: [u8], declared: Set<Text>, kept: Ledger) -> Bool {
   text.size == 0
     or (text[0] == '#'
       and not text.has('\r')
-      and (word == "#" or (not declared.has(word) and kept.entries_of(word).size == 0)))
+      and (word == "#" or (not declared.has(word) and kept.lines_of(word).size == 0)))
 }
 
 // Returns the lines that aren't blank or comments. A line that starts with # isn't a comment if its
@@ -80,7 +80,7 @@ pub fn entries(contents: [u8], declared: Set<Text>, kept: Ledger) -> List<Entry>
     line_number += 1
     text = line.trim()
     word = first_word(text)
-    is_code = word != "#" and (declared.has(word) or not kept.entries_of(word).is_empty())
+    is_code = word != "#" and (declared.has(word) or not kept.lines_of(word).is_empty())
 
     // After a lone CR, an editor may show what follows as entries, so they can't go unmentioned.
     is_comment = text.starts_with("#") and not is_code and not text.has('\r')
@@ -206,9 +206,9 @@ pub fn Entry.accession(self, max_boxes: BoxCount) -> Accession {
   if words.size is not 2 | 3 { fail Mistake.wrong_shape }
   digits = words[1]
   if not digits.bytes.all(byte => byte.is_digit()) { fail Mistake.not_a_count }
-  number = digits.parse_digits(10) else fail Mistake.over_limit(max_boxes)
-  if number > max_boxes { fail Mistake.over_limit(max_boxes) }
-  count = BoxCount.of(number) else fail Mistake.zero_boxes
+  asked = digits.parse_digits(10) else fail Mistake.over_limit(max_boxes)
+  if asked > max_boxes { fail Mistake.over_limit(max_boxes) }
+  count = BoxCount.of(asked) else fail Mistake.zero_boxes
   if words.size == 3 and not is_accession_number(words[2]) { fail Mistake.not_an_accession_number }
   if dashes == all_words.size - 1 { fail Mistake.empty_remark }
   remark = dashes.map(at => remark_after(line, at))

@@ -24,7 +24,7 @@ test "a queue whose lines end in CR alone is refused, even if it starts with a c
 test "a line that starts with # is an entry just if its first word is a code that either file has" {
   var kept = Ledger()
   for code in ["#14", "#"] {
-    kept.note(code, ledger.Entry { boxes: span(0, 0), number: none })
+    kept.note(code, ledger.IssuedLine { boxes: span(0, 0), number: none })
   }
 
   declared = Set.of([Text("#12"), "#", "#Café", "13"])

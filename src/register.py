@@ -6,7 +6,7 @@ import datetime
 import os
 
 import accession_register
-from stet import Answer, Collection, Entry, Numbers, RegisterError, Span, Standing, Write
+from stet import AccessionLine, Answer, Collection, Numbers, RegisterError, Span, Standing, Write
 
 
 @contextlib.contextmanager
@@ -27,9 +27,9 @@ def optional_span(pair) -> Span | None:
 
 
 def standing(collection: accession_register.Collection, number: str) -> Standing:
-    entries = [Entry(boxes=Span(first, last), date=date) for first, last, date in collection.entries_for(number)]
-    if entries:
-        return Standing.recorded(entries=entries, overlap=optional_span(collection.overlap(number)))
+    lines = [AccessionLine(boxes=Span(first, last), date=date) for first, last, date in collection.entries_for(number)]
+    if lines:
+        return Standing.recorded(lines=lines, overlap=optional_span(collection.overlap(number)))
     mention = collection.first_mention(number)
     return Standing.absent if mention is None else Standing.mentioned(Span(*mention))
 

@@ -8,7 +8,7 @@ import ./numbering { Numbers, Span }
 pub const file_name = "register.txt"
 
 // One of an accession's ISSUED lines. Its date is as written, such as c.1962.
-pub data Entry { boxes: Span, date: Text }
+pub data AccessionLine { boxes: Span, date: Text }
 
 pub data Collection { title: Text, numbers: Numbers }
 
@@ -18,10 +18,10 @@ pub type Standing =
   | mentioned(Span)  // No line is its own, and these are the boxes of the first that mentions it.
   // It has these lines. `overlap` is the boxes of a line that isn't its own, but has one of its
   // boxes.
-  | recorded(entries: List<Entry>, overlap: Span?)
+  | recorded(lines: List<AccessionLine>, overlap: Span?)
 
-pub fn Standing.entries(self) -> [Entry] {
-  if self is :recorded(entries, _) { entries } else { [] }
+pub fn Standing.lines(self) -> [AccessionLine] {
+  if self is :recorded(lines, _) { lines } else { [] }
 }
 
 pub fn Standing.overlap(self) -> Span? {

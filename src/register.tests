@@ -37,7 +37,7 @@ test "the register reports an accession's entries, in its own collection" {
   register = sample_register()
   register.record(sample_write("SOC-3", span(8, 9), "27.1"))
   expect register.look_up("SOC-3", "27.1", none)?.accession
-    == some(:recorded([Entry { boxes: span(8, 9), date: "2026-12-31" }], none))
+    == some(:recorded([AccessionLine { boxes: span(8, 9), date: "2026-12-31" }], none))
   expect register.look_up("MS-12", "27.1", none)?.accession is some(:absent)
 }
 

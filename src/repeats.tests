@@ -1,10 +1,12 @@
 import ./numbering { span }
 
-fn in_register(boxes: Span) -> register.Entry { register.Entry { boxes, date: "n.d." } }
+fn in_register(boxes: Span) -> register.AccessionLine {
+  register.AccessionLine { boxes, date: "n.d." }
+}
 
 fn agreed(registered: [Span], issued: [(Span, Text?)]) -> Span? {
-  entries = issued.map(((boxes, number)) => ledger.Entry { boxes, number })
-  agreed_entry("27.1", registered.map(in_register), entries)?.boxes
+  lines = issued.map(((boxes, number)) => ledger.IssuedLine { boxes, number })
+  agreed_line("27.1", registered.map(in_register), lines)?.boxes
 }
 
 test "an accession that neither file has is new" {
