@@ -33,10 +33,9 @@ pub type Problem =
   | out_of_numbers
   | lost_box(BoxNumber)  // issued.txt has it, but the register's highest number is now lower.
   | disagreement(Disagreement)
-  | overlap(own: Span, other: Span)  // The register has the others on a line that isn't its own.
-  | other_count(Span)                // The accession has these boxes already.
-  | cut_short(Span, number: Text)    // The register's line for these boxes may be this accession's.
-  | mentioned(Span, number: Text)    // The register's line for these boxes mentions its number.
+  | other_count(Span)              // The accession has these boxes already.
+  | cut_short(Span, number: Text)  // The register's line for these boxes may be this accession's.
+  | mentioned(Span, number: Text)  // The register's line for these boxes mentions its number.
   | no_number_to_reprint
   | nothing_to_reprint
   | progress_error(Text)
@@ -149,7 +148,7 @@ fn find(register: Register, accession: Accession, kept: Ledger, noted: Progress)
   }
 
   claim if fails :disagreement(_) { repeats.agreed_line failed _ }
-  claim if fails :overlap(_, other) {
+  claim if fails :disagreement(:overlap(:register, _, other)) {
     any look_up returned found { found.accession.overlap() == other }
   }
 
@@ -173,7 +172,7 @@ fn find(register: Register, accession: Accession, kept: Ledger, noted: Progress)
   started = noted.started_boxes(accession.collection, number)
   found = look_up_unless_lost(register, accession, kept.last_boxes, started)
   issued = kept.lines_of(accession.collection)
-  agreed = repeats.agreed_line(number, found.accession.lines(), issued) catch disagreement {
+  agreed = repeats.agreed_line(number, found.accession, issued) catch disagreement {
     fail Problem.disagreement(disagreement)
   }
 
@@ -189,7 +188,6 @@ fn find(register: Register, accession: Accession, kept: Ledger, noted: Progress)
     return none
   }
 
-  if found.accession.overlap() is some(other) { fail Problem.overlap(own.boxes, other) }
   if own.boxes.last - own.boxes.first != accession.count - 1 { fail Problem.other_count(own.boxes) }
 
   Accrual {

@@ -63,9 +63,14 @@ fn describe_disagreement(disagreement: Disagreement, code: Str) -> Text {
     :two_sets(one, other) =>
       "two lines, in the register or {issued.file_name}, give this accession different boxes: "
         + "{code} {one} and {other}"
-    :shared(own, other) =>
-      "this accession has {code} {own}, but {issued.file_name} has {other} on a line that isn't "
-        + "this accession's"
+    :overlap(source, own, other) => {
+      file = match source {
+        :register => "the register"
+        :issued => issued.file_name
+      }
+
+      "this accession has {code} {own}, but {file} has {other} on a line that isn't this accession's"
+    }
   }
 }
 
@@ -77,9 +82,6 @@ fn describe(problem: accruals.Problem, code: Str) -> Text {
       "not recorded: the register has lost {code} box {box}. Was an older copy saved over it?"
         + " See {issued.file_name} for the lines to copy back."
     :disagreement(disagreement) => "not recorded: {describe_disagreement(disagreement, code)}"
-    :overlap(own, other) =>
-      "not recorded: this accession has {code} {own}, but the register has {other} on a line that "
-        + "isn't this accession's"
     :other_count(boxes) => "refused: this accession already has {code} {boxes}, a different count"
     :cut_short(boxes, number) => "not recorded: the register's line for {code} {boxes} may be this accession's, cut short. If so,"
       + " make its remark \"accrual [{number}]\". If not, give it another remark."
