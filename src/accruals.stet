@@ -71,6 +71,19 @@ fn look_up(register: Register, code: Str, number: Str?, boxes: Span? = none) -> 
   fail Problem.keeps_crashing
 }
 
+spec fn is_in_neither_file(code: Str, last_boxes: LastBoxes) -> Bool {
+  Registers.look_up(_, code) returned none and (last_boxes.get(code) else 0) == 0
+}
+
+// The box is issued.txt's highest, and the register has reported a lower one, or no collection.
+spec fn has_lost(code: Str, box: Int, last_boxes: LastBoxes) -> Bool {
+  last_boxes.get(code) == box
+    and any Registers.look_up(_, asked) returned answer {
+      asked == code
+        and (if answer is some(found) { highest(found.collection.numbers.issued) } else { 0 }) < box
+    }
+}
+
 // Fails if the register has lost a box that issued.txt has, which holds up all of the collection's
 // entries.
 fn look_up_unless_lost(
@@ -80,16 +93,8 @@ fn look_up_unless_lost(
   boxes: Span? = none,
 ) -> Answer {
   // A collection is held up only for a true reason.
-  claim if fails :unknown_collection { Registers.look_up(_, accession.collection) returned none }
-  claim if fails :unknown_collection { (last_boxes.get(accession.collection) else 0) == 0 }
-  claim if fails :lost_box(box) {
-    last_boxes.get(accession.collection) == box
-      and any Registers.look_up(_, asked) returned answer {
-        asked == accession.collection
-          and (if answer is some(found) { highest(found.collection.numbers.issued) } else { 0 })
-            < box
-      }
-  }
+  claim if fails :unknown_collection { is_in_neither_file(accession.collection, last_boxes) }
+  claim if fails :lost_box(box) { has_lost(accession.collection, box, last_boxes) }
 
   last_box = last_boxes.get(accession.collection) else 0
   found = look_up(
@@ -344,22 +349,15 @@ fn accrue(
   }
 
   // An entry is turned down only for a true reason. A proof can't see a crash, only its note.
-  claim if fails :unknown_collection { Registers.look_up(_, accession.collection) returned none }
-  claim if fails :unknown_collection { (last_boxes.get(accession.collection) else 0) == 0 }
+  // look_up_unless_lost makes the first two claims too, but these also cover a failure from any
+  // other step here.
+  claim if fails :unknown_collection { is_in_neither_file(accession.collection, last_boxes) }
+  claim if fails :lost_box(box) { has_lost(accession.collection, box, last_boxes) }
   claim if fails :out_of_numbers {
     any Registers.look_up(_, asked) returned some(found) {
       asked == accession.collection
         and highest(found.collection.numbers.issued) + accession.count > Int.max_value()
     }
-  }
-
-  claim if fails :lost_box(box) {
-    last_boxes.get(accession.collection) == box
-      and any Registers.look_up(_, asked) returned answer {
-        asked == accession.collection
-          and (if answer is some(found) { highest(found.collection.numbers.issued) } else { 0 })
-            < box
-      }
   }
 
   claim if fails :mentioned(boxes, number) {
