@@ -9,18 +9,21 @@ import ./options { Options }
 import ./progress { Progress }
 import ./register { Registers }
 import ./startup { run }
-import ./work { try_entry, work_through }
+import ./work { finish, try_entry, work_through }
 
 // The claims on `accrue` cover everything that's recorded.
 claim never uses Registers.record except [accruals.accrue]
 
-// The claims on `work_through` cover every accrual and every label, and it runs at most once.
+// The claims on `try_entry` cover every accrual, and those on `finish` every line and label.
 claim never uses accruals.accrue except [accruals.settle]
 claim never uses accruals.settle except [try_entry]
+claim never uses issued.add except [finish]
+claim never uses Progress.finish except [finish]
+claim never uses labels.write except [finish]
+
+// Only `work_through` calls those two, and it runs at most once.
 claim never uses try_entry except [work_through]
-claim never uses issued.add except [work_through]
-claim never uses Progress.finish except [work_through]
-claim never uses labels.write except [work_through]
+claim never uses finish except [work_through]
 claim before work_through { work_through never called }
 
 fn main() -> u8 {

@@ -61,7 +61,7 @@ pub fn describe(problem: accruals.Problem, code: Str) -> Text {
   }
 }
 
-pub fn summary(entry: Entry, accrual: Accrual) -> Text {
+fn summary(entry: Entry, accrual: Accrual) -> Text {
   "line {entry.line_number}: {accrual.collection} {accrual.boxes}"
 }
 
@@ -70,6 +70,22 @@ pub fn done_line(entry: Entry, accrual: Accrual, is_already_done: Bool) -> Text 
   if not accrual.is_repeat { return "{summary(entry, accrual)}\n" }
   count = accrual.boxes_to_label().sum(boxes => boxes.last - boxes.first + 1)
   "{summary(entry, accrual)}, labels written: {count}\n"
+}
+
+// The write that failed after an entry had its boxes, with the reason. It ends the run.
+pub type Stop = at_issued(Text) | at_labels(Text) | at_progress(Text) | at_report(Text)
+
+pub fn report_stop(entry: Entry, accrual: Accrual, stop: Stop) -> u8 {
+  claim result == Exit.stopped.code
+
+  done = summary(entry, accrual)
+  stopped = if accrual.is_repeat { "stopped while finishing" } else { "stopped after recording" }
+  report(:stopped, match stop {
+    :at_issued(reason) => "{stopped} {done}, which has no labels: {reason}"
+    :at_labels(reason) => "{stopped} {done}, whose labels are incomplete: {reason}"
+    :at_progress(reason) => "{stopped} {done}, whose labels are written but not noted: {reason}"
+    :at_report(reason) => "stopped after {done}, as the report couldn't be written: {reason}"
+  })
 }
 
 pub fn report_left(line_numbers: [Int], can_run_again: Bool) -> u8 {

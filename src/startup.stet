@@ -30,13 +30,8 @@ fn refuse_labels() -> u8 {
 
 pub fn run(options: Options) -> u8 {
   // It works through the whole of the queue that was named, once it's this run's turn.
-  claim before work_through(
-    _, entries, issued_before, issued_file, labels_file, max_boxes, is_reprint, noted,
-  ) {
-    issued_file == options.issued_file()
-      and labels_file == options.labels.path()
-      and max_boxes == options.max_boxes
-      and is_reprint == options.reprint
+  claim before work_through(_, entries, given, issued_before, noted) {
+    given == options
       and io.lock returned _
       and (last progress.read returned found and identical(found, noted))
       and (last issued.read returned kept and identical(kept, issued_before))
@@ -109,14 +104,6 @@ pub fn run(options: Options) -> u8 {
   // A link to a missing issued.txt, or its name in another case, shows only once the file exists.
   if labels_would_spoil_an_input(options) { return refuse_labels() }
 
-  work_through(
-    opened,
-    queue.entries(contents, opened.codes(), issued_before),
-    issued_before,
-    options.issued_file(),
-    options.labels.path(),
-    options.max_boxes,
-    options.reprint,
-    edit noted,
-  )
+  entries = queue.entries(contents, opened.codes(), issued_before)
+  work_through(opened, entries, options, issued_before, edit noted)
 }
