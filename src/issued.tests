@@ -13,18 +13,18 @@ fn add_sample() { add("issued.txt", sample_accrual("MS-12", 41, 80)) }
 
 fn read_contents(contents: [u8]) -> ledger.LastBoxes { ledger_of(parse(contents)).last_boxes }
 
-test "a missing file is empty, but one that can't be read isn't" {
+test "a missing issued.txt is empty, but one that can't be read isn't" {
   expect read("issued.txt").last_boxes.is_empty()
   io.make_folders("issued.txt")
   expect read("issued.txt") fails io.Error { reason: :is_folder, .. }
 }
 
-test "each collection has its highest number, in whatever order the lines are" {
+test "issued.txt gives each collection's highest box, in whatever order its lines are" {
   text = "ISSUED A 8-9 2026-11-02 see 50-60\nISSUED a 007 n.d.\nISSUED A 3-4 c.1962"
   expect read_contents(text) == Map.of_pairs([("A", 9), ("a", 7)])
 }
 
-test "blank lines, comments, line endings and old encodings are as in the register" {
+test "issued.txt's blank lines, comments, line endings and old encodings are as in the register" {
   end = each("\n", "\r\n", "\r")
   text = concat([
     "\u{feff}# ISSUED A 90 n.d.{end}{end} \t{end}  #Caf",
@@ -40,7 +40,7 @@ test "blank lines, comments, line endings and old encodings are as in the regist
   expect read_contents(concat([text, "?"])) fails Unreadable { line_numbers: [6] }
 }
 
-test "any other line is named, even one that has no line ending" {
+test "each line of issued.txt that can't be read is named, even one with no line ending" {
   line = each(
     "ISSUED A 41-8O n.d.",
     "ISSUED A 1 - 40 n.d.",
@@ -66,7 +66,7 @@ test "a line belongs to the accession that its remark begins with" {
     == [IssuedLine { boxes: span(3, 4), number: "27.1" }]
 }
 
-test "whatever follows the bracket" (tail: List<u8>) {
+test "a line is an accession's whatever follows the bracket after its number" (tail: List<u8>) {
   line = concat([
     "ISSUED A 3-4 n.d. accrual [27.1]",
     tail.filter(byte => not line_format.line_ends.has(byte)),
@@ -74,14 +74,14 @@ test "whatever follows the bracket" (tail: List<u8>) {
   expect ledger_of(parse(line)).lines_of("A") == [IssuedLine { boxes: span(3, 4), number: "27.1" }]
 }
 
-test "any other line belongs to none" {
+test "a line belongs to no accession unless its remark begins with accrual and a bracketed number" {
   remark =
     each("", "accrual", "accrual 27.1", "accrual [27.1", "Accrual [27.1]", "see accrual [27.1]")
   expect ledger_of(parse("ISSUED A 3-4 n.d. {remark}")).lines_of("A")
     == [IssuedLine { boxes: span(3, 4), number: none }]
 }
 
-test "any accrual's line reads back" (boxes: Span) {
+test "any accrual's line in issued.txt reads back" (boxes: Span) {
   number: Text? = each(none, "A27/16")
   add("issued.txt", sample_accrual("Zürich-1", boxes.first, boxes.last, number))
   expect (read("issued.txt").last_boxes.get("Zürich-1") else 0) == boxes.last
@@ -123,7 +123,7 @@ test "no remark that the queue accepts changes what its line says" (pieces: List
 }
 
 // A failure that can't be undone leaves what a kill at that point would.
-test "wherever a write is cut short, the file can still be read and added to" {
+test "wherever a write is cut short, issued.txt can still be read and added to" {
   io.save("issued.txt", earlier + each("\n", ""))
   Fs.free_bytes = each(0..=added.size + 1)
   Fs.failing_changes = [each(0..8), 0, 0, 0, 0, 0, 0, 0]
@@ -136,20 +136,20 @@ test "wherever a write is cut short, the file can still be read and added to" {
   expect read("issued.txt").last_boxes == Map.of_pairs([("SOC-3", 8), ("MS-12", 81)])
 }
 
-test "a line is added to a new file, and outlasts a power cut" {
+test "a line is added to a new issued.txt, and outlasts a power cut" {
   add_sample()
   Disk.restart(each(0..10))
   expect io.read_text("issued.txt") == added
 }
 
-test "a line starts after whatever the file ends in" {
+test "a new line of issued.txt starts after whatever the file ends in" {
   ending = each("\n", "\r\n", "\r", "")
   io.save("issued.txt", earlier + ending)
   add_sample()
   expect io.read_text("issued.txt") == earlier + (if ending == "" { "\n" } else { ending }) + added
 }
 
-test "a full disk leaves no part of the line" {
+test "a full disk leaves no part of a line in issued.txt" {
   io.save("issued.txt", "{earlier}\n")
   Fs.free_bytes = each(0..added.size)
   expect add_sample() fails io.Error { reason: :full, .. }

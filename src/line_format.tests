@@ -8,7 +8,7 @@ test "a remark that was cut short is recognized however it's spaced" {
   expect may_be_cut_short("accrual{each("\t", "  ", "\u{b}\u{c}")}[27 ", "27.1")
 }
 
-test "another remark isn't taken for an accession's that was cut short" {
+test "an unrelated remark isn't taken for an accession's that was cut short" {
   expect not may_be_cut_short(
     each("gift", "accrual [27.2]", "accrual [27.10", "accrual\u{a0}"),
     "27.1",

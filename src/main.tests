@@ -156,7 +156,7 @@ test "--max-boxes sets a higher or a lower limit, for that run" with scenarios {
   })
 }
 
-test "it doesn't start unless --max-boxes is a whole number from 1 to 2^63 - 1" with scenarios {
+test "a run doesn't start unless --max-boxes is a whole number from 1 to 2^63 - 1" with scenarios {
   with_tool(() => {
     limit = each("0", "-1", "9223372036854775808", "2.5", "1e3", "1,000", "many", "")
     result = run_queue("MS-12 1", "--max-boxes {limit}")
@@ -167,7 +167,7 @@ test "it doesn't start unless --max-boxes is a whole number from 1 to 2^63 - 1" 
 
 // ---- Starting up
 
-test "it doesn't start without a queue and a register" with scenarios {
+test "a run doesn't start without a queue and a register" with scenarios {
   with_tool(() => {
     expect run_command(arguments)
       == CommandResult { exit_code: 2, stderr: "accrue: \"queue\": no such file or folder\n" }
@@ -177,7 +177,7 @@ test "it doesn't start without a queue and a register" with scenarios {
   })
 }
 
-test "it says why if the register can't be opened" with scenarios {
+test "a run says why if the register can't be opened" with scenarios {
   with_tool(() => {
     Registers.open.answer_next(RegisterError { message: "line 3 is damaged" })
     expect run_queue("MS-12 1") == CommandResult {
@@ -187,7 +187,7 @@ test "it says why if the register can't be opened" with scenarios {
   })
 }
 
-test "it doesn't start if a line of issued.txt can't be read" with scenarios {
+test "a run doesn't start if a line of issued.txt can't be read" with scenarios {
   with_tool(() => {
     write_file(
       issued_path,
@@ -202,7 +202,7 @@ test "it doesn't start if a line of issued.txt can't be read" with scenarios {
   })
 }
 
-test "it doesn't start if issued.txt or progress.txt can't be read" with scenarios {
+test "a run doesn't start if issued.txt or progress.txt can't be read" with scenarios {
   with_tool(() => {
     name = each("issued.txt", "progress.txt")
     write_file("testdata/archive/{name}/inside", "")
@@ -271,7 +271,8 @@ test "wherever the labels were cut, the next run warns just once, and is otherwi
   })
 }
 
-test "the warning has the whole of a long line, and a CR ends a line too" with scenarios {
+test "a label that's cut short is quoted whole, however long, and a CR ends a label too"
+    with scenarios {
   with_tool(() => {
     line = "x".repeat(each(1, 65_535, 65_536, 65_537, 200_000))
     write_file("labels", each("", "a\n", "a\r") + line)
@@ -391,7 +392,7 @@ test "entries are left where the register is behind issued.txt, or lacks the col
 
 // ---- Files and reports that can't be written
 
-test "it stops, names the boxes and labels none, if issued.txt can't be written" with scenarios {
+test "a run stops, names the boxes and labels none, if issued.txt can't be written" with scenarios {
   with_tool(() => {
     write_file("labels", "")
     write_file("queue", "MS-12 2\nMS-12 1")
@@ -407,7 +408,7 @@ test "it stops, names the boxes and labels none, if issued.txt can't be written"
   })
 }
 
-test "it stops, and names the boxes, if their labels can't be written" with scenarios {
+test "a run stops, and names the boxes, if their labels can't be written" with scenarios {
   with_tool(() => {
     write_file("labels", "")
     write_file("queue", "MS-12 2\nMS-12 1")
@@ -422,7 +423,7 @@ test "it stops, and names the boxes, if their labels can't be written" with scen
   })
 }
 
-test "it stops, and says where, if nobody reads its report" with scenarios {
+test "a run stops, and says where, if nobody reads its report" with scenarios {
   with_tool(() => {
     write_file("queue", "MS-12 1\nMS-12 1\n")
     process = start_command(arguments)
@@ -482,7 +483,7 @@ test "a slip in the dashes before a remark isn't taken for an accession number" 
   })
 }
 
-test "files that hold such a number still open, but it can't be repeated or reprinted"
+test "files with a number like --2nd still open, but it can't be repeated or reprinted"
     with scenarios {
   with_tool(() => {
     sample_register().record(sample_write("MS-12", span(41, 42), "--2nd"))
@@ -639,7 +640,8 @@ test "the queue can be run again unless a line with no accession number was done
   })
 }
 
-test "nor can it be if such a line wasn't confirmed" with scenarios {
+test "the queue can't be run again if a line with no accession number wasn't confirmed"
+    with scenarios {
   sim.allow_panics(3)
   with_tool(() => {
     is_numbered = each(false, true)
@@ -675,7 +677,7 @@ test "--reprint writes the labels again, and records nothing" with scenarios {
   })
 }
 
-test "--reprint finishes an accession that wasn't" with scenarios {
+test "--reprint finishes an accession that was unfinished" with scenarios {
   with_tool(() => {
     answer_with(2, [by_hand(41, 42)])
     expect run_queue("MS-12 2 27.1", "--reprint").stdout

@@ -14,7 +14,7 @@ fn finish(accrual: Accrual) {
 
 fn is_finished(accrual: Accrual) -> Bool { read("progress.txt").is_finished(accrual) }
 
-test "a missing file is empty, but one that can't be read isn't" {
+test "a missing progress.txt is empty, but one that can't be read isn't" {
   expect not is_finished(sample_repeat([]))
   io.make_folders("progress.txt")
   expect read("progress.txt") fails io.Error { reason: :is_folder, .. }
@@ -28,14 +28,14 @@ test "a finished accession is noted once, and outlasts a power cut" {
   expect is_finished(sample_repeat([]))
 }
 
-test "it says nothing of another accession, collection or box" {
+test "finishing one accession doesn't finish another accession, collection or box" {
   finish(sample_repeat([]))
   expect not is_finished(sample_accrual("MS-12", 41, 80, each(none, "27.10")))
   expect not is_finished(sample_accrual("MS-1", 41, 80, "27.1"))
   expect not is_finished(sample_accrual("MS-12", 41, 81, "27.1"))
 }
 
-test "a box that was withdrawn at the time still needs its label" {
+test "a box that was withdrawn when its accession was finished needs a label once it's restored" {
   finish(sample_repeat([span(50, 51)]))
   expect is_finished(sample_repeat([span(50, 60)]))
   expect not is_finished(sample_repeat([span(51, 60)]))
@@ -59,14 +59,14 @@ test "an accession that's started afresh is unfinished, even with the same boxes
   expect read("progress.txt").started_boxes("MS-12", "27.1") is none
 }
 
-test "a line that's cut short counts for nothing, and doesn't spoil the next" {
+test "a line of progress.txt that's cut short counts for nothing, and doesn't spoil the next" {
   io.save("progress.txt", added[..each(0..added.size - 1)])
   expect read("progress.txt").labelled.is_empty()
   finish(sample_repeat([]))
   expect is_finished(sample_repeat([]))
 }
 
-test "any damage is skipped" (damage: List<u8>) {
+test "any damage to progress.txt is skipped" (damage: List<u8>) {
   io.save("progress.txt", damage)
   finish(sample_repeat([]))
   expect is_finished(sample_repeat([]))

@@ -50,12 +50,12 @@ test "an accession number is read as it was written" {
   expect read("MS-12 40\t{number}") == Accession { collection: "MS-12", count: 40, number }
 }
 
-test "any other third word is refused" {
+test "a third word that isn't an accession number is refused" {
   word = each("boxes", "000", "n.d.", "A27", "-", "2027_014", "[2027.014]", "é.1", "#1.2", "1.2,")
   expect read("MS-12 40 {word}") fails :not_an_accession_number
 }
 
-test "so is one with a mark at either end, or two in a row" {
+test "an accession number with a mark at either end, or two in a row, is refused" {
   word = each("-0", "1.", "--2nd", "2027.014--gift", "/2027.014", "2027./14")
   expect read("MS-12 40 {word}") fails :not_an_accession_number
 }
@@ -72,7 +72,7 @@ test "a remark is read as it was typed" {
   expect read("MS-12 2 {each("", "27.1")} -- {remark}").remark == remark
 }
 
-test "its spaces and tabs are tidied" {
+test "a remark's spaces and tabs are tidied" {
   expect read("MS-12\t2\t--\t bay 4  -- \t shelf\t# 3 \t").remark == "bay 4 -- shelf # 3"
 }
 
@@ -110,7 +110,7 @@ test "a remark can't pass for the accession number of a line that has none" {
   expect read("MS-12 2 27.2 -- {remark}").number == "27.2"
 }
 
-test "any other brackets are part of the remark" {
+test "brackets that can't pass for an accession number are part of the remark" {
   remark = each("[sic] gift", "[1962]", "[]", "see [27.1]", "[27.1.]", "[27.1 too]", "\u{b}")
   expect read("MS-12 2 -- {remark}").remark == remark
 }

@@ -27,14 +27,14 @@ test "issued.txt can't be alone in having an accession" {
   expect agreed([], [(span(3, 4), "27.1")]) fails :only_in_issued(Span { first: 3, last: 4 })
 }
 
-test "no two lines can give it different boxes" {
+test "no two lines can give an accession different boxes" {
   (boxes, other) = (span(3, 4), each(span(3, 3), span(2, 4), span(5, 6)))
   expect agreed([boxes, boxes, other], []) fails :two_sets(..)
   expect agreed([boxes], [(other, "27.1")]) fails :two_sets(..)
   expect agreed([boxes], [(boxes, "27.1"), (other, "27.1")]) fails :two_sets(..)
 }
 
-test "none of its boxes can be on another line of issued.txt" {
+test "none of an accession's boxes can be on another line of issued.txt" {
   boxes = span(3, 5)
   number: Text? = each(none, "27.10")
   other = each(span(1, 3), span(4, 4), span(5, 9), span(1, 9), boxes)

@@ -202,12 +202,12 @@ class Accessions(unittest.TestCase):
         )
         self.assertEqual(book.collection("A").entries_for("27.1"), [(1, 2, "c.1962"), (3, 3, "1998-03-02")])
 
-    def test_anything_may_follow_the_bracket(self):
+    def test_anything_may_follow_the_bracket_after_an_accession_number(self):
         for byte in range(256):
             FILE.write_bytes(b"COLLECTION A\nISSUED A 1 n.d. accrual [27.1]%c" % byte)
             self.assertEqual(Register(FILE).collection("A").entries_for("27.1"), [(1, 1, "n.d.")], byte)
 
-    def test_no_other_entry_belongs_to_it(self):
+    def test_an_entry_with_any_other_remark_is_not_the_accession_s(self):
         remarks = ["", "accrual", "accrual 27.1", "accrual [27.10]", "accrual [27.1", "Accrual [27.1]",
                    "see accrual [27.1]", "accrual [] [27.1]"]
         entries = "".join(f"ISSUED A 1 n.d. {remark}\n" for remark in remarks)
@@ -411,13 +411,13 @@ class AtEveryStep(unittest.TestCase):
                     self.assertEqual(answers(book.collection(code)), answers(Register(FILE).collection(code)), place)
             self.assertGreater(step, 30)
 
-    def test_a_failure(self):
+    def test_answers_match_the_file_after_a_failure(self):
         self.check(mock.Mock(side_effect=MemoryError))
 
-    def test_a_line_added_by_hand(self):
+    def test_answers_match_the_file_after_a_line_is_added_by_hand(self):
         self.check(lambda: add_by_hand("WITHDRAWN B 50 2027-01-07\n"))
 
-    def test_a_correction_of_any_size(self):
+    def test_answers_match_the_file_after_a_correction_of_any_size(self):
         for boxes in ["1-9", "1-90", "1-900"]:
             self.check(lambda: correct_by_hand("B 1-40", f"B {boxes}"))
 
