@@ -15,7 +15,6 @@ just after the collection's next entry has been written.
 
 import bisect
 import codecs
-import contextlib
 import datetime
 import os
 import re
@@ -38,12 +37,14 @@ class RegisterError(Exception):
     """The register can't do what was asked, and hasn't been changed."""
 
 
-@contextlib.contextmanager
-def _opening():
-    try:
-        yield
-    except OSError as error:
-        raise RegisterError(f"can't open the register: {error.strerror}") from error
+# Every call goes through this, and a class is quicker than contextlib's generator.
+class _Opening:
+    def __enter__(self):
+        pass
+
+    def __exit__(self, _kind, error, _traceback):
+        if isinstance(error, OSError):
+            raise RegisterError(f"can't open the register: {error.strerror}") from error
 
 
 def _die(line_number, reason):
@@ -207,7 +208,7 @@ class Register:
 
     def collection(self, code):
         """Returns the Collection with this code, or None if there isn't one."""
-        with _opening():
+        with _Opening():
             version = _version(os.stat(self._path))
         if version != self._version:
             self._load()
@@ -248,7 +249,7 @@ class Register:
 
     def _append(self, text):
         """Returns the file's new version, or None if it has to be read again."""
-        with _opening():
+        with _Opening():
             file = os.open(self._path, os.O_RDWR | os.O_APPEND)
         try:
             before = os.fstat(file)
@@ -278,7 +279,7 @@ class Register:
             os.close(file)
 
     def _load(self):
-        with _opening(), open(self._path, "rb") as file:
+        with _Opening(), open(self._path, "rb") as file:
             version = _version(os.fstat(file.fileno()))
             contents = file.read()
             # A process that crashed may have left an entry that a power cut could still undo.

@@ -1,7 +1,6 @@
 """Answers register.stet's port with the older module."""
 from __future__ import annotations
 
-import contextlib
 import datetime
 import os
 
@@ -9,13 +8,16 @@ import accession_register
 from stet import AccessionLine, Answer, Collection, Numbers, RegisterError, Span, Standing, Write
 
 
-@contextlib.contextmanager
-def reporting_errors():
+# Every call goes through this, and a class is quicker than contextlib's generator.
+class ReportingErrors:
     """Leaves any other exception to count as a crash, since the file may have changed by then."""
-    try:
-        yield
-    except accession_register.RegisterError as error:
-        raise RegisterError(str(error)) from error
+
+    def __enter__(self):
+        pass
+
+    def __exit__(self, _kind, error, _traceback):
+        if isinstance(error, accession_register.RegisterError):
+            raise RegisterError(str(error)) from error
 
 
 def spans(pairs) -> list[Span]:
@@ -41,14 +43,14 @@ class Register:
 
     @staticmethod
     def open(folder: str, name: str) -> Register:
-        with reporting_errors():
+        with ReportingErrors():
             return Register(os.path.join(folder, name))
 
     def codes(self) -> set[str]:
         return set(self._register.codes())
 
     def look_up(self, code: str, number: str | None, boxes: Span | None) -> Answer | None:
-        with reporting_errors():
+        with ReportingErrors():
             found = self._register.collection(code)
         if found is None:
             return None
@@ -61,5 +63,5 @@ class Register:
         )
 
     def record(self, write: Write) -> None:
-        with reporting_errors():
+        with ReportingErrors():
             self._register.record(write.code, write.boxes.first, write.boxes.last, write.date, write.number, write.remark)
